@@ -1,0 +1,119 @@
+// One walk along one line: what she can do in a turn, and when she falls.
+import ./line { Cell, Length, Line, Tension }
+
+// Each move is also her stance for that turn. It holds while the line's height under her is from
+// `lowest` to `highest`.
+pub table Move | lowest: Int | highest: Int {
+  step         | 0           | 2
+  wait         | -1          | 1
+  crouch       | -2          | 2
+  lean_back    | -3          | -2
+  lean_forward | 2           | 3
+}
+
+pub fn Move.holds(self, height: Int) -> Bool {
+  claim result == (@lowest <= height <= @highest)
+
+  height >= @lowest and height <= @highest
+}
+
+// A footfall sends a dip of this size each way.
+pub const step_ripple = -1
+
+pub type Pose = on_line(Move) | hanging
+
+// The height is the one that met her, before her own move changed it.
+pub type Outcome = held(height: Int) | fell(height: Int) | arrived
+
+pub type Crossing { pub readonly line: Line, pub readonly at: Size, pub readonly pose: Pose }
+  claim @at < @line.cells.size
+
+pub fn Crossing.new(length: Length, tension: Tension) -> Crossing {
+  Crossing { line: Line.still(length, tension), at: 0, pose: :on_line(:wait) }
+}
+
+// She has to get up from a crouch before she steps, and from the leash before anything else.
+pub fn Crossing.allows(self, move: Move) -> Bool {
+  claim if move is :wait { result }
+
+  match @pose {
+    :hanging => move is :wait
+    :on_line(:crouch) => move is not :step
+    :on_line(_) => true
+  }
+}
+
+// The cell that this move ends in. One past the last cell is the far spire.
+pub fn Crossing.target(self, move: Move) -> Size {
+  if move is :step { @at + 1 } else { @at }
+}
+
+// The line as she'll meet it in the next turn.
+pub fn Crossing.next_line(self) -> Line {
+  claim result.cells.size == @line.cells.size
+
+  var next = @line
+  next.travel()
+  next
+}
+
+// What this move would come to. It changes nothing, so the screen can show it beforehand.
+pub fn Crossing.outcome(self, move: Move) -> Outcome {
+  // **No fall by luck.** All that counts is her stance and the height under her.
+  claim match result {
+    :arrived => move is :step and @at + 1 == @line.cells.size
+    :held(height) => height == @height_met(move) and move.lowest <= height <= move.highest
+    :fell(height) => height == @height_met(move) and not move.lowest <= height <= move.highest
+  }
+
+  under_her = @next_line().cells.get(@target(move)) else return :arrived
+  height = under_her.height()
+  if move.holds(height) { :held(height) } else { :fell(height) }
+}
+
+spec fn Crossing.height_met(self, move: Move) -> Int? {
+  cell = try @next_line().cells.get(if move is :step { @at + 1 } else { @at })
+  cell.onward + cell.homeward
+}
+
+// Plays one turn. The ripples move first, and then she meets whatever is under her.
+pub fn Crossing.play(edit self, move: Move) -> Outcome {
+  require @allows(move)
+
+  claim result == (old self).outcome(move)
+  claim (@pose is :hanging) == (result is :fell(_))
+  claim result is :arrived or @at == (old self).target(move)
+
+  // A step adds a dip to each ripple in its cell, which cancels a crest of one. A crouch takes both
+  // ripples, and no move touches another cell.
+  claim if result is :held(_) {
+    every at, met in (old self).next_line().cells {
+      match move {
+        :step if at == @at =>
+          @line.cells[at].onward == met.onward - 1 and @line.cells[at].homeward == met.homeward - 1
+        :crouch if at == @at => @line.cells[at] == Cell {}
+        else => @line.cells[at] == met
+      }
+    }
+  }
+
+  outcome = @outcome(move)
+  match outcome {
+    :arrived => {}
+    :fell(_) => {
+      // Her weight on the leash stills the line.
+      @at = @target(move)
+      @line = Line.still(@line.cells.size, @line.tension)
+      @pose = :hanging
+    }
+    :held(_) => {
+      @at = @target(move)
+      @line = @next_line()
+      @pose = :on_line(move)
+      if move is :step { @line.push(@at, step_ripple) }
+      if move is :crouch { @line.soak_up(@at) }
+    }
+  }
+
+  outcome
+}

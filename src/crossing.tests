@@ -1,0 +1,69 @@
+fn after(length: Length, tension: Tension, moves: [Move]) -> Crossing {
+  var crossing = Crossing.new(length, tension)
+  for move in moves { _ = crossing.play(move) }
+  crossing
+}
+
+fn Crossing.ripple_count(self) -> Int {
+  @line.cells.sum(cell => cell.onward.abs() + cell.homeward.abs())
+}
+
+test "a step sends a dip toward each end" {
+  crossing = after(9, :slack, [:step, :wait])
+  expect crossing.at == 1 and crossing.ripple_count() == 2
+  expect crossing.line.cells[0].homeward == -1 and crossing.line.cells[2].onward == -1
+}
+
+test "on a slack line, a second step lands in the first one's dip" {
+  var crossing = after(9, :slack, [:step])
+  expect crossing.play(:step) == :fell(-1)
+  expect crossing.pose is :hanging and crossing.at == 2 and crossing.ripple_count() == 0
+}
+
+test "a well-timed step cancels the crest that comes back" {
+  var crossing = after(9, :firm, [:step, :wait])
+  expect crossing.next_line().cells[2] == Cell { onward: 1 }
+  expect crossing.play(:step) == :held(1)
+  expect crossing.line.cells[2] == Cell { onward: 0, homeward: -1 }
+}
+
+test "a step where two crests meet leaves the line still" {
+  // Both ripples of a step at cell 1 meet again at cell 2, the mirror of it.
+  var crossing = after(4, :firm, [:step, :wait])
+  expect crossing.play(:step) == :held(2) and crossing.ripple_count() == 0
+}
+
+test "a crouch soaks up a ripple, and she has to get up before she steps" {
+  var crossing = after(9, :tight, [:step])
+  expect crossing.play(:crouch) == :held(1) and crossing.ripple_count() == 1
+  expect not crossing.allows(:step)
+  _ = crossing.play(:wait)
+  expect crossing.allows(:step)
+}
+
+test "a lean needs a ripple to lean against" {
+  expect after(9, :firm, [each(Move.lean_back, Move.lean_forward)]).pose is :hanging
+}
+
+test "each stance holds its own heights" {
+  (move, heights) = each(
+    (Move.step, "0 1 2"),
+    (Move.wait, "-1 0 1"),
+    (Move.crouch, "-2 -1 0 1 2"),
+    (Move.lean_back, "-3 -2"),
+    (Move.lean_forward, "2 3"),
+  )
+  held = List.filled_by(19, i => i - 9).filter(height => move.holds(height))
+  expect held.map(height => "{height}").join(" ") == heights
+}
+
+test "from the leash, all that she can do is climb back" {
+  var crossing = after(9, :slack, [:step, :step])
+  expect Move.all.filter(move => crossing.allows(move)) == [Move.wait]
+  expect crossing.play(:wait) == :held(0) and crossing.at == 2
+}
+
+test "the step off the last cell reaches the far spire" {
+  var crossing = after(3, :tight, [:step, :step])
+  expect crossing.at == 2 and crossing.play(:step) is :arrived
+}
