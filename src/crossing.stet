@@ -1,5 +1,6 @@
 // One walk along one line: what she can do in a turn, and when she falls.
-import ./line { Cell, Length, Line, Tension }
+import ./line { Cell, Length, Line, Tension, homeward_after, onward_after }
+import ./wind { Gust, Sky, turns_in_sight }
 
 // Each move is also her stance for that turn. It holds while the line's height under her is from
 // `lowest` to `highest`.
@@ -25,11 +26,20 @@ pub type Pose = on_line(Move) | hanging
 // The height is the one that met her, before her own move changed it.
 pub type Outcome = held(height: Int) | fell(height: Int) | arrived
 
-pub type Crossing { pub readonly line: Line, pub readonly at: Size, pub readonly pose: Pose }
+pub type Crossing {
+  pub readonly line: Line,
+  pub readonly at: Size,
+  pub readonly pose: Pose,
+  pub readonly sky: Sky,
+}
   claim @at < @line.cells.size
+  // Nothing can knock her off again as she climbs back.
+  claim if @pose is :hanging {
+    @sky.in_sight[0] is none and every cell in @line.cells { cell == Cell {} }
+  }
 
-pub fn Crossing.new(length: Length, tension: Tension) -> Crossing {
-  Crossing { line: Line.still(length, tension), at: 0, pose: :on_line(:wait) }
+pub fn Crossing.new(length: Length, tension: Tension, take sky: Sky) -> Crossing {
+  Crossing { line: Line.still(length, tension), at: 0, pose: :on_line(:wait), sky }
 }
 
 // She has to get up from a crouch before she steps, and from the leash before anything else.
@@ -50,11 +60,50 @@ pub fn Crossing.target(self, move: Move) -> Size {
 
 // The line as she'll meet it in the next turn.
 pub fn Crossing.next_line(self) -> Line {
-  claim result.cells.size == @line.cells.size
+  claim result.cells.size == @line.cells.size and result.tension == @line.tension
 
-  var next = @line
-  next.travel()
-  next
+  // It holds the ripples that were on the line, the gust that was shown as next, and nothing else.
+  claim every at, cell in result.cells {
+    speed = @line.tension.speed
+    lift = lift_shown(@sky.in_sight[0], at)
+    cell.onward == onward_after(@line.cells, speed, at) + lift
+      and cell.homeward == homeward_after(@line.cells, speed, at) + lift
+  }
+
+  a_turn_later(@line, @sky.in_sight[0])
+}
+
+spec fn lift_shown(gust: Gust?, at: Int) -> Int {
+  if gust is some(shown) and 0 <= at - shown.first_cell < shown.width { shown.lift } else { 0 }
+}
+
+fn a_turn_later(take line: Line, landing: Gust?) -> Line {
+  line.travel()
+  gust = landing else return line
+  spec traveled = line
+  for at in 0..line.cells.size {
+    invariant line.cells.size == traveled.cells.size and line.tension == traveled.tension
+    invariant every i, cell in line.cells {
+      lift = if i < at { lift_shown(landing, i) } else { 0 }
+      cell.onward == traveled.cells[i].onward + lift
+        and cell.homeward == traveled.cells[i].homeward + lift
+    }
+
+    line.push(at, gust.lift_at(at))
+  }
+
+  line
+}
+
+// The line in each turn that's in sight, if she adds nothing to it and soaks nothing up.
+pub fn Crossing.forecast(self) -> List<Line> {
+  var lines = List<Line>(), line = @line
+  for gust in @sky.in_sight {
+    line = a_turn_later(line, gust)
+    lines.push(line)
+  }
+
+  lines
 }
 
 // What this move would come to. It changes nothing, so the screen can show it beforehand.
@@ -81,7 +130,8 @@ pub fn Crossing.play(edit self, move: Move) -> Outcome {
   require @allows(move)
 
   claim result == (old self).outcome(move)
-  claim (@pose is :hanging) == (result is :fell(_))
+  claim result is :arrived or (@pose is :hanging) == (result is :fell(_))
+  claim if old @pose is :hanging { result == :held(0) }
   claim result is :arrived or @at == (old self).target(move)
 
   // A step adds a dip to each ripple in its cell, which cancels a crest of one. A crouch takes both
@@ -97,19 +147,26 @@ pub fn Crossing.play(edit self, move: Move) -> Outcome {
     }
   }
 
+  // **No gust comes unseen.** A new one can only appear at the far end of what's in sight.
+  claim if result is :held(_) {
+    every turn in 1..turns_in_sight { @sky.in_sight[turn - 1] == (old @sky).in_sight[turn] }
+  }
+
   outcome = @outcome(move)
   match outcome {
     :arrived => {}
     :fell(_) => {
-      // Her weight on the leash stills the line.
+      // Her weight on the leash stills the line, and the gusts blow past while she hangs.
       @at = @target(move)
       @line = Line.still(@line.cells.size, @line.tension)
       @pose = :hanging
+      @sky.clear()
     }
     :held(_) => {
       @at = @target(move)
       @line = @next_line()
       @pose = :on_line(move)
+      @sky.advance(@line.cells.size, @line.tension.gust_width)
       if move is :step { @line.push(@at, step_ripple) }
       if move is :crouch { @line.soak_up(@at) }
     }

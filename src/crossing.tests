@@ -1,5 +1,9 @@
+import ./wind { Wind }
+
+type TestLength = Size where 3 <= it <= 30
+
 fn after(length: Length, tension: Tension, moves: [Move]) -> Crossing {
-  var crossing = Crossing.new(length, tension)
+  var crossing = Crossing.new(length, tension, Sky.new(:still, 0))
   for move in moves { _ = crossing.play(move) }
   crossing
 }
@@ -66,4 +70,42 @@ test "from the leash, all that she can do is climb back" {
 test "the step off the last cell reaches the far spire" {
   var crossing = after(3, :tight, [:step, :step])
   expect crossing.at == 2 and crossing.play(:step) is :arrived
+}
+
+test "a gust is in sight for four turns, and lands where it was shown" {
+  var crossing = Crossing.new(40, :firm, Sky.new(:light, each(0..5)))
+  while crossing.sky.in_sight[3] is none { _ = crossing.play(:wait) }
+  gust = crossing.sky.in_sight[3] else panic("the loop waited for one")
+  for _ in 0..3 {
+    _ = crossing.play(:wait)
+    expect crossing.ripple_count() == 0
+  }
+
+  for at, cell in crossing.next_line().cells {
+    is_covered = gust.first_cell <= at < gust.first_cell + 3
+    expect cell
+      == if is_covered { Cell { onward: gust.lift, homeward: gust.lift } } else { Cell {} }
+  }
+}
+
+test "the forecast comes true while she keeps still" (
+  length: TestLength,
+  tension: Tension,
+  wind: Wind,
+  seed: Int,
+  moves: List<Move>,
+) {
+  var crossing = Crossing.new(length, tension, Sky.new(wind, seed))
+  for move in moves {
+    if crossing.allows(move) { _ = crossing.play(move) }
+
+    var later = copy crossing
+    for foreseen in crossing.forecast() {
+      expect later.next_line() == foreseen
+      safe = [Move.wait, Move.lean_back, Move.lean_forward].filter(
+        stance => later.allows(stance) and later.outcome(stance) is :held(_)
+      )
+      _ = later.play(safe.first() else break)
+    }
+  }
 }

@@ -1,10 +1,10 @@
 // The webbing, and the ripples that run along it. Cell 0 is by the near anchor.
 
-// A ripple moves `speed` cells in a turn.
-pub table Tension | speed: Int {
-  slack           | 1
-  firm            | 2
-  tight           | 3
+// A ripple moves `speed` cells in a turn. A slacker line billows, so a gust catches more of it.
+pub table Tension | speed: Int | gust_width: Int {
+  slack           | 1          | 4
+  firm            | 2          | 3
+  tight           | 3          | 2
 }
 
 // The ripples in one cell, by the way that they're running. A crest is positive and a dip negative.
