@@ -1,13 +1,17 @@
 // The state of the interface, and what the player can do to it. It knows nothing about the screen.
-import ./crossing { Crossing, Move }
+import ./crossing { Crossing, Move, Turn }
 import ./wind { Sky }
 
-pub data App { crossing: Crossing }
+pub data App { crossing: Crossing, last_turn: Turn? = none }
 
 pub fn App.new(seed: Int) -> App {
   App { crossing: Crossing.new(16, :firm, Sky.new(:fresh, seed)) }
 }
 
 pub fn App.play(edit self, move: Move) {
-  if @crossing.allows(move) and @crossing.play(move) is :arrived { self = App.new(0) }
+  if not @crossing.allows(move) { return }
+  canceled = @crossing.ripples_canceled(move)
+  outcome = @crossing.play(move)
+  @last_turn = Turn { move, outcome, canceled }
+  if outcome is :arrived { self = App.new(0) }
 }

@@ -26,6 +26,9 @@ pub type Pose = on_line(Move) | hanging
 // The height is the one that met her, before her own move changed it.
 pub type Outcome = held(height: Int) | fell(height: Int) | arrived
 
+// A turn that's been played, and the number of ripples that it canceled.
+pub data Turn { move: Move, outcome: Outcome, canceled: Size }
+
 pub type Crossing {
   pub readonly line: Line,
   pub readonly at: Size,
@@ -123,6 +126,13 @@ pub fn Crossing.outcome(self, move: Move) -> Outcome {
 spec fn Crossing.height_met(self, move: Move) -> Int? {
   cell = try @next_line().cells.get(if move is :step { @at + 1 } else { @at })
   cell.onward + cell.homeward
+}
+
+// How many of the two ripples that arrive in her cell this move would wipe out.
+pub fn Crossing.ripples_canceled(self, move: Move) -> Size {
+  if move is not :step or @outcome(move) is not :held(_) { return 0 }
+  met = @next_line().cells[@target(move)]
+  [met.onward, met.homeward].count(ripple => ripple + step_ripple == 0)
 }
 
 // Plays one turn. The ripples move first, and then she meets whatever is under her.

@@ -27,6 +27,7 @@ test "on a slack line, a second step lands in the first one's dip" {
 test "a well-timed step cancels the crest that comes back" {
   var crossing = after(9, :firm, [:step, :wait])
   expect crossing.next_line().cells[2] == Cell { onward: 1 }
+  expect crossing.ripples_canceled(:step) == 1 and crossing.ripples_canceled(:wait) == 0
   expect crossing.play(:step) == :held(1)
   expect crossing.line.cells[2] == Cell { onward: 0, homeward: -1 }
 }
@@ -34,6 +35,7 @@ test "a well-timed step cancels the crest that comes back" {
 test "a step where two crests meet leaves the line still" {
   // Both ripples of a step at cell 1 meet again at cell 2, the mirror of it.
   var crossing = after(4, :firm, [:step, :wait])
+  expect crossing.ripples_canceled(:step) == 2
   expect crossing.play(:step) == :held(2) and crossing.ripple_count() == 0
 }
 

@@ -3,6 +3,7 @@ import extra/term_ui as ui
 import extra/tui { Key }
 import ./app { App }
 import ./crossing { Move }
+import ./readout
 import ./scene
 import ./stage { Stage }
 
@@ -44,6 +45,7 @@ fn pressed_move() -> Move? {
 fn draw(app: App) -> Stage {
   var on = Stage.new()
   scene.draw(edit on, app.crossing)
+  readout.draw(edit on, app.crossing, app.last_turn)
   on.list_keys([("q", "quit")])
   on
 }

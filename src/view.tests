@@ -27,3 +27,11 @@ test "a small terminal asks for room, and plays no turn" {
   expect type_into(edit app, right, (79, 24)).contains("at least 80 by 24")
   expect app.crossing.at == 0
 }
+
+test "the screen shows the ripples, and what each move would come to" {
+  var app = App.new(1)
+  lines = type_into(edit app, right + " ").lines()
+  expect lines[12].trim() == "now › +1›      -1›"
+  expect lines[22].words().list().join(" ") == "✓ +1 cancels ✓ 0 ✓ 0 ✗ 0 falls ✗ 0 falls"
+  expect type_into(edit app, right).contains("her step cancels a crest")
+}
