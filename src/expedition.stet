@@ -1,0 +1,152 @@
+// One day in a range: where she is, what she has found, and the daylight that's left.
+import ./crossing { Crossing, Move, Turn }
+import ./range { Range, SpireId, book_count, distance, trailhead }
+import ./rigging { Rig }
+
+// All of these are in minutes, and sunrise is counted from midnight.
+pub const sunrise = 7 * 60
+pub const day_length = 12 * 60
+pub const turn_minutes = 2
+pub const fall_minutes = 20
+pub const pulley_minutes = 10
+
+// The line that she's on, and the spire at its far end.
+pub data Walk { to: SpireId, crossing: Crossing }
+
+pub type Expedition {
+  pub readonly range: Range,
+  // During a walk, this is the spire that she set out from.
+  pub readonly spire: SpireId,
+  pub readonly walk: Walk?,
+  pub readonly daylight: Int,
+  pub readonly visited: List<SpireId>,
+  pub readonly books_found: List<SpireId>,
+  // The lines that she has walked and left up, each from its start to its end.
+  pub readonly lines: List<(SpireId, SpireId)>,
+  pub readonly falls: Int,
+  pub readonly ripples_canceled: Int,
+}
+  claim 0 <= @daylight <= day_length
+  // Each book that she holds is one of the range's, and counts once.
+  claim every book in @books_found {
+    @range.books.has(book) and @books_found.count(each => each == book) == 1
+  }
+
+pub fn Expedition.new(take range: Range) -> Expedition {
+  Expedition {
+    range,
+    spire: trailhead,
+    walk: none,
+    daylight: day_length,
+    visited: [trailhead],
+    books_found: [],
+    lines: [],
+    falls: 0,
+    ripples_canceled: 0,
+  }
+}
+
+pub fn Expedition.has_every_book(self) -> Bool { @books_found.size == book_count }
+
+pub fn Expedition.is_over(self) -> Bool { @daylight == 0 or @has_every_book() }
+
+// From a summit she can see its neighbors.
+pub fn Expedition.has_seen(self, spire: SpireId) -> Bool {
+  @visited.any(summit => distance(summit, spire) <= 1)
+}
+
+// The earliest book on the trail that she lacks. Each book that she reads says where it is.
+pub fn Expedition.lead(self) -> SpireId? {
+  @range.books.first_where(book => not @books_found.has(book))
+}
+
+// Whether she knows that a book is waiting there, from its cairn or from another book.
+pub fn Expedition.knows_of_book(self, spire: SpireId) -> Bool {
+  is_waiting = @range.books.has(spire) and not @books_found.has(spire)
+  is_waiting and (@has_seen(spire) or @lead() == some(spire))
+}
+
+pub fn Expedition.has_line(self, a: SpireId, b: SpireId) -> Bool {
+  @lines.has((a, b)) or @lines.has((b, a))
+}
+
+pub fn Expedition.can_set_out(self, to: SpireId) -> Bool {
+  not @is_over() and @walk is none and distance(@spire, to) == 1
+}
+
+pub fn Expedition.rig(edit self, to: SpireId, rig: Rig) {
+  require @can_set_out(to) and not @has_line(@spire, to)
+  require @range.spires[@spire].anchors.has(rig.near) and @range.spires[to].anchors.has(rig.far)
+
+  @daylight = after_spending(@daylight, rig.minutes())
+  @walk = Walk { to, crossing: rig.string_across(@range.gap(@spire, to)) }
+}
+
+// Rolls along a line that she has already walked.
+pub fn Expedition.ride_pulley(edit self, to: SpireId) {
+  require @can_set_out(to) and @has_line(@spire, to)
+
+  @daylight = after_spending(@daylight, pulley_minutes)
+  @spire = to
+}
+
+// Gives up on a line, rolls back along it and takes it down.
+pub fn Expedition.retreat(edit self) {
+  require not @is_over() and @walk is not none
+
+  @daylight = after_spending(@daylight, pulley_minutes)
+  @walk = none
+}
+
+pub fn Expedition.allows(self, move: Move) -> Bool {
+  not @is_over() and @walk is some(walk) and walk.crossing.allows(move)
+}
+
+pub fn Expedition.play(edit self, move: Move) -> Turn {
+  require @allows(move)
+
+  claim old @walk is some(before) and result.outcome == before.crossing.outcome(move)
+  claim @daylight == max(0, old @daylight - if result.outcome is :fell(_) { 20 } else { 2 })
+
+  // **A fall costs only daylight.** She's still on the same line, and no farther back.
+  claim if result.outcome is :fell(_) {
+    @books_found == old @books_found
+      and @lines == old @lines
+      and @spire == old @spire
+      and old @walk is some(before)
+      and @walk is some(after)
+      and after.to == before.to
+      and after.crossing.at >= before.crossing.at
+  }
+
+  // No book is ever lost, and a summit's book is hers as soon as she gets there.
+  claim every book in old @books_found { @books_found.has(book) }
+  claim if result.outcome is :arrived {
+    old @walk is some(before)
+      and @spire == before.to
+      and @books_found.has(@spire) == @range.books.has(@spire)
+  }
+
+  edit walk = @walk else panic("a move is only allowed on a line")
+  canceled = walk.crossing.ripples_canceled(move)
+  outcome = walk.crossing.play(move)
+  to = walk.to
+  has_fallen = outcome is :fell(_)
+
+  @daylight = after_spending(@daylight, if has_fallen { fall_minutes } else { turn_minutes })
+  @ripples_canceled += canceled
+  if has_fallen { @falls += 1 }
+  if outcome is :arrived { @arrive(to) }
+  Turn { move, outcome, canceled }
+}
+
+fn Expedition.arrive(edit self, summit: SpireId) {
+  @lines.push((@spire, summit))
+  @walk = none
+  @spire = summit
+  @visited.push_unique(summit)
+  if @range.books.has(summit) { @books_found.push_unique(summit) }
+}
+
+// Anything can be begun while there's light, and the clock stops at dusk.
+fn after_spending(daylight: Int, minutes: Int) -> Int { max(daylight - minutes, 0) }
