@@ -10,8 +10,8 @@ pub fn App.new(seed: Int) -> App {
 
 pub fn App.play(edit self, move: Move) {
   if not @crossing.allows(move) { return }
-  canceled = @crossing.ripples_canceled(move)
+  has_canceled = @crossing.cancels(move)
   outcome = @crossing.play(move)
-  @last_turn = Turn { move, outcome, canceled }
+  @last_turn = Turn { move, outcome, has_canceled }
   if outcome is :arrived { self = App.new(0) }
 }

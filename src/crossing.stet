@@ -5,7 +5,7 @@ import ./wind { Gust, Sky, turns_in_sight }
 // Each move is also her stance for that turn. It holds while the line's height under her is from
 // `lowest` to `highest`.
 pub table Move | lowest: Int | highest: Int {
-  step         | 0           | 2
+  step         | 0           | 1
   wait         | -1          | 1
   crouch       | -2          | 2
   lean_back    | -3          | -2
@@ -26,8 +26,7 @@ pub type Pose = on_line(Move) | hanging
 // The height is the one that met her, before her own move changed it.
 pub type Outcome = held(height: Int) | fell(height: Int) | arrived
 
-// A turn that's been played, and the number of ripples that it canceled.
-pub data Turn { move: Move, outcome: Outcome, canceled: Size }
+pub data Turn { move: Move, outcome: Outcome, has_canceled: Bool }
 
 pub type Crossing {
   pub readonly line: Line,
@@ -128,11 +127,11 @@ spec fn Crossing.height_met(self, move: Move) -> Int? {
   cell.onward + cell.homeward
 }
 
-// How many of the two ripples that arrive in her cell this move would wipe out.
-pub fn Crossing.ripples_canceled(self, move: Move) -> Size {
-  if move is not :step or @outcome(move) is not :held(_) { return 0 }
+// Whether this move is a well-timed step, which wipes out a ripple that arrives in her cell.
+pub fn Crossing.cancels(self, move: Move) -> Bool {
+  if move is not :step or @outcome(move) is not :held(_) { return false }
   met = @next_line().cells[@target(move)]
-  [met.onward, met.homeward].count(ripple => ripple + step_ripple == 0)
+  met.onward + step_ripple == 0 or met.homeward + step_ripple == 0
 }
 
 // Plays one turn. The ripples move first, and then she meets whatever is under her.

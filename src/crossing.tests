@@ -1,6 +1,6 @@
 import ./wind { Wind }
 
-type TestLength = Size where 3 <= it <= 30
+type TestLength = Size where 4 <= it <= 30
 
 fn after(length: Length, tension: Tension, moves: [Move]) -> Crossing {
   var crossing = Crossing.new(length, tension, Sky.new(:still, 0))
@@ -27,20 +27,19 @@ test "on a slack line, a second step lands in the first one's dip" {
 test "a well-timed step cancels the crest that comes back" {
   var crossing = after(9, :firm, [:step, :wait])
   expect crossing.next_line().cells[2] == Cell { onward: 1 }
-  expect crossing.ripples_canceled(:step) == 1 and crossing.ripples_canceled(:wait) == 0
+  expect crossing.cancels(:step) and not crossing.cancels(:wait)
   expect crossing.play(:step) == :held(1)
   expect crossing.line.cells[2] == Cell { onward: 0, homeward: -1 }
 }
 
-test "a step where two crests meet leaves the line still" {
+test "two crests that meet are too much for a step" {
   // Both ripples of a step at cell 1 meet again at cell 2, the mirror of it.
   var crossing = after(4, :firm, [:step, :wait])
-  expect crossing.ripples_canceled(:step) == 2
-  expect crossing.play(:step) == :held(2) and crossing.ripple_count() == 0
+  expect not crossing.cancels(:step) and crossing.play(:step) == :fell(2)
 }
 
 test "a crouch soaks up a ripple, and she has to get up before she steps" {
-  var crossing = after(9, :tight, [:step])
+  var crossing = after(9, :slack, [:step, :wait, :wait])
   expect crossing.play(:crouch) == :held(1) and crossing.ripple_count() == 1
   expect not crossing.allows(:step)
   _ = crossing.play(:wait)
@@ -53,7 +52,7 @@ test "a lean needs a ripple to lean against" {
 
 test "each stance holds its own heights" {
   (move, heights) = each(
-    (Move.step, "0 1 2"),
+    (Move.step, "0 1"),
     (Move.wait, "-1 0 1"),
     (Move.crouch, "-2 -1 0 1 2"),
     (Move.lean_back, "-3 -2"),
@@ -70,8 +69,8 @@ test "from the leash, all that she can do is climb back" {
 }
 
 test "the step off the last cell reaches the far spire" {
-  var crossing = after(3, :tight, [:step, :step])
-  expect crossing.at == 2 and crossing.play(:step) is :arrived
+  var crossing = after(9, :firm, List.filled(8, Move.step))
+  expect crossing.at == 8 and crossing.play(:step) is :arrived
 }
 
 test "a gust is in sight for four turns, and lands where it was shown" {

@@ -4,10 +4,10 @@ import ./range { Range, SpireId, book_count, distance, trailhead }
 import ./rigging { Rig }
 
 // All of these are in minutes, and sunrise is counted from midnight.
-pub const sunrise = 7 * 60
-pub const day_length = 12 * 60
-pub const turn_minutes = 2
-pub const fall_minutes = 20
+pub const sunrise = 8 * 60
+pub const day_length = 11 * 60
+pub const turn_minutes = 1
+pub const fall_minutes = 45
 pub const pulley_minutes = 10
 
 // The line that she's on, and the spire at its far end.
@@ -106,7 +106,7 @@ pub fn Expedition.play(edit self, move: Move) -> Turn {
   require @allows(move)
 
   claim old @walk is some(before) and result.outcome == before.crossing.outcome(move)
-  claim @daylight == max(0, old @daylight - if result.outcome is :fell(_) { 20 } else { 2 })
+  claim @daylight == max(0, old @daylight - if result.outcome is :fell(_) { 45 } else { 1 })
 
   // **A fall costs only daylight.** She's still on the same line, and no farther back.
   claim if result.outcome is :fell(_) {
@@ -128,16 +128,16 @@ pub fn Expedition.play(edit self, move: Move) -> Turn {
   }
 
   edit walk = @walk else panic("a move is only allowed on a line")
-  canceled = walk.crossing.ripples_canceled(move)
+  has_canceled = walk.crossing.cancels(move)
   outcome = walk.crossing.play(move)
   to = walk.to
   has_fallen = outcome is :fell(_)
 
   @daylight = after_spending(@daylight, if has_fallen { fall_minutes } else { turn_minutes })
-  @ripples_canceled += canceled
+  if has_canceled { @ripples_canceled += 1 }
   if has_fallen { @falls += 1 }
   if outcome is :arrived { @arrive(to) }
-  Turn { move, outcome, canceled }
+  Turn { move, outcome, has_canceled }
 }
 
 fn Expedition.arrive(edit self, summit: SpireId) {

@@ -26,11 +26,11 @@ test "rigging, turns, falls and a retreat each cost their daylight" {
   anchor_minutes = day.range.spires[4].anchors[0].minutes + day.range.spires[5].anchors[0].minutes
   rigged = day.daylight
   expect rigged == day_length - anchor_minutes - 2
-  expect day.play(:step).outcome == :held(0) and day.daylight == rigged - 2
-  expect day.play(:step).outcome == :fell(-1) and day.daylight == rigged - 22 and day.falls == 1
+  expect day.play(:step).outcome == :held(0) and day.daylight == rigged - 1
+  expect day.play(:step).outcome == :fell(-1) and day.daylight == rigged - 46 and day.falls == 1
 
   day.retreat()
-  expect day.daylight == rigged - 32 and day.spire == trailhead and not day.has_line(4, 5)
+  expect day.daylight == rigged - 56 and day.spire == trailhead and not day.has_line(4, 5)
 }
 
 test "a book is found on its summit, and leads to the next" (seed: u32) {

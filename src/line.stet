@@ -4,7 +4,7 @@
 pub table Tension | speed: Int | gust_width: Int {
   slack           | 1          | 4
   firm            | 2          | 3
-  tight           | 3          | 2
+  tight           | 4          | 2
 }
 
 // The ripples in one cell, by the way that they're running. A crest is positive and a dip negative.
@@ -17,10 +17,10 @@ pub fn Cell.height(self) -> Int {
 }
 
 // In cells. No ripple is fast enough to meet both anchors in one turn.
-pub type Length = Size where it >= 3
+pub type Length = Size where it >= 4
 
 pub type Line { pub readonly tension: Tension, pub readonly cells: List<Cell> }
-  claim @cells.size >= 3
+  claim @cells.size >= 4
 
 pub fn Line.still(length: Length, tension: Tension) -> Line {
   claim result.tension == tension and result.cells.size == length

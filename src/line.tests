@@ -1,5 +1,5 @@
 type Small = Int where -3 <= it <= 3
-type TestLength = Size where 3 <= it <= 30
+type TestLength = Size where 4 <= it <= 30
 
 fn Line.heights(self) -> List<Int> { @cells.map(cell => cell.height()) }
 
@@ -18,8 +18,8 @@ test "a push runs to both ends, flips and returns" {
   expect line.heights() == [0, 0, 1, 0, 1]
 }
 
-test "slack, firm and tight lines carry a ripple 1, 2 and 3 cells a turn" {
-  (tension, cell) = each((Tension.slack, 6), (Tension.firm, 7), (Tension.tight, 8))
+test "slack, firm and tight lines carry a ripple 1, 2 and 4 cells a turn" {
+  (tension, cell) = each((Tension.slack, 6), (Tension.firm, 7), (Tension.tight, 9))
   var line = Line.still(11, tension)
   line.push(5, 1)
   line.travel()
@@ -27,11 +27,11 @@ test "slack, firm and tight lines carry a ripple 1, 2 and 3 cells a turn" {
 }
 
 test "soaking up a cell leaves the others alone" {
-  var line = Line.still(3, :slack)
+  var line = Line.still(4, :slack)
   line.push(0, 1)
   line.push(1, 1)
   line.soak_up(1)
-  expect line.heights() == [2, 0, 0]
+  expect line.heights() == [2, 0, 0, 0]
 }
 
 // A model that follows each ripple by itself, so that none can affect another.

@@ -92,7 +92,7 @@ fn preview(crossing: Crossing, move: Move) -> (Text, Ink) {
   if not crossing.allows(move) { return ("get up first", :faint) }
   match crossing.outcome(move) {
     :arrived => ("✓ onto rock", :good)
-    :held(height) if crossing.ripples_canceled(move) > 0 => ("✓ {signed(height)} cancels", :gold)
+    :held(height) if crossing.cancels(move) => ("✓ {signed(height)} cancels", :gold)
     :held(height) => ("✓ {signed(height)}", :good)
     :fell(height) => ("✗ {signed(height)} falls", :bad)
   }
@@ -103,8 +103,7 @@ fn describe(turn: Turn) -> (Text, Ink) {
     :arrived => ("She steps onto the rock.", :good)
     :fell(0) => ("She leans on nothing, and drops onto her leash.", :bad)
     :fell(height) => ("{ripple_name(height)} throws her, and the leash catches her.", :bad)
-    :held(_) if turn.canceled == 2 => ("Perfect! Two crests meet her foot, and both vanish.", :gold)
-    :held(_) if turn.canceled == 1 => ("Well timed: her step cancels a crest.", :gold)
+    :held(_) if turn.has_canceled => ("Well timed: her step cancels a crest.", :gold)
     :held(height) => (describe_held(turn.move, height), :faint)
   }
 }

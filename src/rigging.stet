@@ -46,9 +46,9 @@ pub fn Rig.string_across(self, gap: Gap) -> Crossing {
 pub fn Rig.rehearse(self, gap: Gap) -> List<Turn> {
   var crossing = @string_across(Gap { ..gap, wind: :still }), turns = List<Turn>()
   loop {
-    canceled = crossing.ripples_canceled(:step)
+    has_canceled = crossing.cancels(:step)
     outcome = crossing.play(:step)
-    turns.push(Turn { move: :step, outcome, canceled })
+    turns.push(Turn { move: :step, outcome, has_canceled })
     if outcome is not :held(_) { return turns }
   }
 }
