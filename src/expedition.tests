@@ -1,4 +1,5 @@
 import ./line { Tension }
+import ./players { Player }
 import ./range { neighbors }
 
 fn Expedition.set_out(edit self, to: SpireId, tension: Tension) {
@@ -79,4 +80,19 @@ test "a step onto the summit in the last light still finds its book" {
 
   day.daylight = 1
   expect day.play(:step).outcome is :arrived and day.is_over() and day.books_found.size == 1
+}
+
+fn wins(player: Player, ranges: Int) -> Int {
+  List.filled_by(ranges, seed => player.play_day(seed)).count(day => day.has_every_book())
+}
+
+test "every range can be finished before dark" {
+  set_time_limit(120s)
+  expect wins(:veteran, 40) == 40
+}
+
+test "planning usually wins a new range, and holding the step key seldom does" {
+  set_time_limit(120s)
+  expect wins(:careful, 100) >= 90
+  expect wins(:reckless, 100) <= 25
 }
