@@ -2,7 +2,11 @@
 import extra/term_ui as ui
 import extra/tui { Key }
 import ./app { App }
+import ./chart
 import ./crossing { Move }
+import ./expedition { pulley_minutes }
+import ./header
+import ./range { Direction }
 import ./readout
 import ./scene
 import ./stage { Stage }
@@ -16,7 +20,7 @@ pub fn show(edit app: App) {
       return
     }
 
-    if pressed_move() is some(move) { app.play(move) }
+    handle_keys(edit app)
     ui.canvas((edit frame) => {
       frame.put_frame((columns - stage.columns) / 2, (rows - stage.rows) / 2, draw(app).frame)
     })
@@ -34,18 +38,54 @@ const move_keys: List<(Key, Move)> = [
   (:char('f'), :lean_forward),
 ]
 
-fn pressed_move() -> Move? {
-  for (key, move) in move_keys {
-    if ui.is_pressed(key) { return move }
+const direction_keys: List<(Key, Direction)> = [
+  (:up, :north),
+  (:right, :east),
+  (:down, :south),
+  (:left, :west),
+]
+
+fn pressed<T: Copy>(keys: [(Key, T)]) -> T? {
+  for (key, meaning) in keys {
+    if ui.is_pressed(key) { return meaning }
   }
 
   none
 }
 
+fn handle_keys(edit app: App) {
+  match app.screen() {
+    :map => {
+      if pressed(direction_keys) is some(direction) { app.face(direction) }
+      if ui.is_pressed(:enter) { app.set_out() }
+    }
+    :line => {
+      if pressed(move_keys) is some(move) { app.play(move) }
+      if ui.is_pressed(:char('x')) { app.retreat() }
+    }
+  }
+}
+
 fn draw(app: App) -> Stage {
   var on = Stage.new()
-  scene.draw(edit on, app.crossing)
-  readout.draw(edit on, app.crossing, app.last_turn)
-  on.list_keys([("q", "quit")])
+  day = app.day
+  here = day.range.spires[day.spire].name
+  match app.screen() {
+    :map => {
+      header.draw(edit on, day, "Range {app.seed}, on {here}")
+      chart.draw(edit on, day, app.heading)
+      on.list_keys([("←↑↓→", "pick a spire"), ("Enter", "go"), ("q", "quit")])
+    }
+    :line => {
+      walk = day.walk else panic("this screen only shows during a walk")
+      line = walk.crossing.line
+      there = day.range.spires[walk.to].name
+      header.draw(edit on, day, "To {there}, {line.tension.name}: {line.tension.speed} a turn")
+      scene.draw(edit on, walk.crossing)
+      readout.draw(edit on, walk.crossing, app.last_turn)
+      on.list_keys([("x", "turn back ({pulley_minutes} min)"), ("q", "quit")])
+    }
+  }
+
   on
 }

@@ -1,6 +1,9 @@
 // A Session runs the view with no terminal.
 
+const up = "\x1b[A"
+const down = "\x1b[B"
 const right = "\x1b[C"
+const left = "\x1b[D"
 
 // Returns the text on the screen after these keys are typed.
 fn type_into(edit app: App, keys: Str, size: (Int, Int) = (80, 24)) -> Text {
@@ -10,28 +13,59 @@ fn type_into(edit app: App, keys: Str, size: (Int, Int) = (80, 24)) -> Text {
   frame.text()
 }
 
-test "each key makes its move" {
-  (keys, pose) = each((right, Move.step), ("\x1b[B", Move.crouch), ("\x1b[B\x1b[A", Move.wait))
+// Range 1, on a firm line east from the trailhead.
+fn on_a_line() -> App {
   var app = App.new(1)
+  _ = type_into(edit app, right + "\r")
+  app
+}
+
+fn App.walking(self) -> crossing.Crossing { (@day.walk else panic("she isn't on a line")).crossing }
+
+test "each key makes its move" {
+  (keys, pose) = each((right, Move.step), (down, Move.crouch), (down + up, Move.wait))
+  var app = on_a_line()
   _ = type_into(edit app, keys)
-  expect app.crossing.pose == :on_line(pose)
+  expect app.walking().pose == :on_line(pose)
 }
 
 test "after a fall she hangs below the line" {
-  var app = App.new(1)
+  var app = on_a_line()
   expect type_into(edit app, "b").lines()[9].contains("┃")
 }
 
 test "a small terminal asks for room, and plays no turn" {
-  var app = App.new(1)
+  var app = on_a_line()
   expect type_into(edit app, right, (79, 24)).contains("at least 80 by 24")
-  expect app.crossing.at == 0
+  expect app.walking().at == 0
 }
 
 test "the screen shows the ripples, and what each move would come to" {
-  var app = App.new(1)
+  var app = on_a_line()
   lines = type_into(edit app, right + " ").lines()
   expect lines[12].trim() == "now › +1›      -1›"
   expect lines[22].words().list().join(" ") == "✓ +1 cancels ✓ 0 ✓ 0 ✗ 0 falls ✗ 0 falls"
   expect type_into(edit app, right).contains("her step cancels a crest")
+}
+
+test "the map names only the spires that she has seen" {
+  var app = App.new(1)
+  screen = type_into(edit app, "")
+  for id, spire in app.day.range.spires {
+    expect screen.contains(spire.name) == [0, 4, 5, 8].has(id)
+  }
+
+  expect screen.contains("08:00") and screen.contains("11h 00m left")
+}
+
+test "an arrow picks a neighbor, if there's one that way" {
+  (keys, spire) = each<(Text, Int?)>((up, 0), (right, 5), (down + left, 8), (left + "\r", none))
+  var app = App.new(1)
+  _ = type_into(edit app, keys)
+  expect app.heading == spire and app.screen() is :map
+}
+
+test "x turns back to the map" {
+  var app = on_a_line()
+  expect type_into(edit app, right + "x").contains("Range 1") and app.day.spire == 4
 }
