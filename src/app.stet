@@ -1,23 +1,24 @@
 // The state of the interface, and what the player can do to it. It knows nothing about drawing.
 import ./crossing { Move, Turn }
 import ./expedition { Expedition }
+import ./plan { Plan }
 import ./range { Direction, Range, SpireId }
-import ./rigging { Rig }
 
-pub type Screen = map | line
+pub type Screen = map | rigging | line
 
 pub type App {
   pub readonly seed: Int,
   pub readonly day: Expedition,
   // The neighbor that's picked on the map.
   pub readonly heading: SpireId? = none,
+  pub plan: Plan? = none,
   pub readonly last_turn: Turn? = none,
 }
 
 pub fn App.new(seed: Int) -> App { App { seed, day: Expedition.new(Range.new(seed)) } }
 
 pub fn App.screen(self) -> Screen {
-  if @day.walk is none { :map } else { :line }
+  if @day.walk is not none { :line } else if @plan is not none { :rigging } else { :map }
 }
 
 pub fn App.face(edit self, direction: Direction) {
@@ -27,12 +28,20 @@ pub fn App.face(edit self, direction: Direction) {
 pub fn App.set_out(edit self) {
   to = @heading else return
   if not @day.can_set_out(to) { return }
-  (@heading, @last_turn) = (none, none)
-  if @day.has_line(@day.spire, to) { return @day.ride_pulley(to) }
+  if @day.has_line(@day.spire, to) {
+    @day.ride_pulley(to)
+    @heading = none
+  } else {
+    @plan = Plan.new(@day.range, @day.spire, to)
+  }
+}
 
-  spires = @day.range.spires
-  rig = Rig { near: spires[@day.spire].anchors[0], far: spires[to].anchors[0], tension: :firm }
-  @day.rig(to, rig)
+pub fn App.rig_plan(edit self) {
+  plan = @plan.take() else return
+
+  // allow(slow-guard): it checks a few short lists, once for each line.
+  @day.rig(plan.to, plan.rig)
+  (@heading, @last_turn) = (none, none)
 }
 
 pub fn App.play(edit self, move: Move) {

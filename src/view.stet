@@ -6,6 +6,7 @@ import ./chart
 import ./crossing { Move }
 import ./expedition { pulley_minutes }
 import ./header
+import ./plan_page
 import ./range { Direction }
 import ./readout
 import ./scene
@@ -59,6 +60,15 @@ fn handle_keys(edit app: App) {
       if pressed(direction_keys) is some(direction) { app.face(direction) }
       if ui.is_pressed(:enter) { app.set_out() }
     }
+    :rigging => {
+      if pressed(direction_keys) is some(direction) and edit app.plan is some(plan) {
+        plan.move_field(direction.south_by)
+        plan.change_choice(direction.east_by)
+      }
+
+      if ui.is_pressed(:enter) { app.rig_plan() }
+      if ui.is_pressed(:escape) { app.plan = none }
+    }
     :line => {
       if pressed(move_keys) is some(move) { app.play(move) }
       if ui.is_pressed(:char('x')) { app.retreat() }
@@ -75,6 +85,18 @@ fn draw(app: App) -> Stage {
       header.draw(edit on, day, "Range {app.seed}, on {here}")
       chart.draw(edit on, day, app.heading)
       on.list_keys([("←↑↓→", "pick a spire"), ("Enter", "go"), ("q", "quit")])
+    }
+    :rigging => {
+      plan = app.plan else panic("this screen only shows with a plan")
+      header.draw(edit on, day, "{here} to {day.range.spires[plan.to].name}")
+      plan_page.draw(edit on, plan, day.range.gap(day.spire, plan.to))
+      on.list_keys([
+        ("↑↓", "row"),
+        ("←→", "choose"),
+        ("Enter", "rig it"),
+        ("Esc", "map"),
+        ("q", "quit"),
+      ])
     }
     :line => {
       walk = day.walk else panic("this screen only shows during a walk")

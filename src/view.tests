@@ -16,7 +16,7 @@ fn type_into(edit app: App, keys: Str, size: (Int, Int) = (80, 24)) -> Text {
 // Range 1, on a firm line east from the trailhead.
 fn on_a_line() -> App {
   var app = App.new(1)
-  _ = type_into(edit app, right + "\r")
+  _ = type_into(edit app, right + "\r\r")
   app
 }
 
@@ -68,4 +68,24 @@ test "an arrow picks a neighbor, if there's one that way" {
 test "x turns back to the map" {
   var app = on_a_line()
   expect type_into(edit app, right + "x").contains("Range 1") and app.day.spire == 4
+}
+
+test "the line is rigged with the anchors and tension that were chosen" {
+  var app = App.new(1)
+  screen = type_into(edit app, right + "\r" + right + down + right + down + left)
+  (near, far) = (app.day.range.spires[4].anchors[1], app.day.range.spires[5].anchors[1])
+  length = app.day.range.gap(4, 5).width + near.setback + far.setback
+  minutes = near.minutes + far.minutes + 2
+  expect screen.contains("{minutes} minutes to rig. The line has {length} cells")
+  expect screen.contains("a ripple would throw her at step 2")
+
+  _ = type_into(edit app, "\r")
+  line = app.walking().line
+  expect line.cells.size == length and line.tension is :slack and app.day.daylight == 660 - minutes
+}
+
+test "Esc leaves a plan, at no cost" {
+  var app = App.new(1)
+  _ = type_into(edit app, right + "\r\x1b")
+  expect app.screen() is :map and app.day.daylight == 660
 }

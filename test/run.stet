@@ -30,7 +30,7 @@ fn main() {
   terminal = Exec.stream(child, :input) else panic("it has no terminal")
   var screen = tui.Pane.new(80, 24, 0)
   wait_for(terminal, edit screen, "quit")
-  terminal.add("\x1b[C\rb".bytes)
+  terminal.add("\x1b[C\r\rb".bytes)
   wait_for(terminal, edit screen, "┃")
   terminal.add("q".bytes)
 
