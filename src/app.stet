@@ -4,20 +4,23 @@ import ./expedition { Expedition }
 import ./plan { Plan }
 import ./range { Direction, Range, SpireId }
 
-pub type Screen = map | rigging | line
+pub type Screen = map | rigging | line | book | ending
 
 pub type App {
-  pub readonly seed: Int,
+  pub readonly seed: u32,
   pub readonly day: Expedition,
   // The neighbor that's picked on the map.
   pub readonly heading: SpireId? = none,
   pub plan: Plan? = none,
   pub readonly last_turn: Turn? = none,
+  is_reading: Bool = false,
 }
 
-pub fn App.new(seed: Int) -> App { App { seed, day: Expedition.new(Range.new(seed)) } }
+pub fn App.new(seed: u32) -> App { App { seed, day: Expedition.new(Range.new(Int(seed))) } }
 
 pub fn App.screen(self) -> Screen {
+  if @is_reading { return :book }
+  if @day.is_over() { return :ending }
   if @day.walk is not none { :line } else if @plan is not none { :rigging } else { :map }
 }
 
@@ -45,8 +48,18 @@ pub fn App.rig_plan(edit self) {
 }
 
 pub fn App.play(edit self, move: Move) {
-  if @day.allows(move) { @last_turn = @day.play(move) }
+  if not @day.allows(move) { return }
+  books_before = @day.books_found.size
+  @last_turn = @day.play(move)
+  @is_reading = @day.books_found.size > books_before
 }
+
+pub fn App.close_book(edit self) { @is_reading = false }
+
+pub fn App.replay(edit self) { self = App.new(@seed) }
+
+// Range numbers wrap, so that each one can be given to `--seed`.
+pub fn App.next_range(edit self) { self = App.new(@seed +% 1) }
 
 pub fn App.retreat(edit self) {
   if not @day.is_over() { @day.retreat() }

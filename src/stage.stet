@@ -16,6 +16,8 @@ pub table Ink | color: Color {
   crest       | :rgb(255, 178, 96)
   dip         | :rgb(116, 200, 255)
   webbing     | :rgb(255, 236, 130)
+  paper       | :rgb(232, 220, 190)
+  pencil      | :rgb(58, 48, 42)
   rock        | :rgb(122, 106, 98)
   sunlit_rock | :rgb(178, 154, 130)
 }

@@ -6,6 +6,7 @@ import ./chart
 import ./crossing { Move }
 import ./expedition { pulley_minutes }
 import ./header
+import ./pages
 import ./plan_page
 import ./range { Direction }
 import ./readout
@@ -73,6 +74,11 @@ fn handle_keys(edit app: App) {
       if pressed(move_keys) is some(move) { app.play(move) }
       if ui.is_pressed(:char('x')) { app.retreat() }
     }
+    :book => if ui.is_pressed(:enter) { app.close_book() }
+    :ending => {
+      if ui.is_pressed(:char('r')) { app.replay() }
+      if ui.is_pressed(:char('n')) { app.next_range() }
+    }
   }
 }
 
@@ -106,6 +112,16 @@ fn draw(app: App) -> Stage {
       scene.draw(edit on, walk.crossing)
       readout.draw(edit on, walk.crossing, app.last_turn)
       on.list_keys([("x", "turn back ({pulley_minutes} min)"), ("q", "quit")])
+    }
+    :book => {
+      header.draw(edit on, day, "Range {app.seed}, on {here}")
+      pages.draw_book(edit on, day)
+      on.list_keys([("Enter", "close the book"), ("q", "quit")])
+    }
+    :ending => {
+      header.draw(edit on, day, "Range {app.seed}")
+      pages.draw_ending(edit on, day)
+      on.list_keys([("r", "this range again"), ("n", "a new range"), ("q", "quit")])
     }
   }
 

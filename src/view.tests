@@ -1,4 +1,5 @@
 // A Session runs the view with no terminal.
+import ./players { Player, next_spire }
 
 const up = "\x1b[A"
 const down = "\x1b[B"
@@ -88,4 +89,69 @@ test "Esc leaves a plan, at no cost" {
   var app = App.new(1)
   _ = type_into(edit app, right + "\r\x1b")
   expect app.screen() is :map and app.day.daylight == 660
+}
+
+table key_for(move: Move) -> Str {
+  :step         => right
+  :wait         => up
+  :crouch       => down
+  :lean_back    => "b"
+  :lean_forward => "f"
+}
+
+// Plays a whole day by keys. Returns the screen of each book, and then the last screen.
+fn play_by_keys(edit app: App, player: Player) -> List<Text> {
+  var screens = List<Text>()
+  while app.screen() is not :ending {
+    keys: Text = match app.screen() {
+      :map => match next_spire(app.day) - app.day.spire {
+        1 => right + "\r"
+        -1 => left + "\r"
+        4 => down + "\r"
+        else => up + "\r"
+      }
+      :line => key_for(player.choose_move(app.walking()))
+      else => "\r"
+    }
+
+    screen = type_into(edit app, keys)
+    if app.screen() is :book | :ending { screens.push(screen) }
+  }
+
+  screens
+}
+
+test "a day that's played well shows five books and a good ending" {
+  set_time_limit(120s)
+  var app = App.new(2)
+  screens = play_by_keys(edit app, :careful)
+  expect screens.size == 6
+  expect screens[0].contains("1931") and screens[0].contains("We left another on")
+  expect screens[4].contains("sign below") and not screens[4].contains("another")
+  expect screens[5].contains("Every summit book is found") and screens[5].contains("books 5/5")
+
+  _ = type_into(edit app, "n")
+  expect app.seed == 3 and app.day.range == App.new(3).day.range and app.screen() is :map
+}
+
+test "a day of falls ends at dusk, and can be tried again" {
+  var app = on_a_line()
+  screen = type_into(edit app, "b ".repeat(20))
+  expect screen.contains("Night falls") and screen.contains("19:00") and app.day.falls == 14
+
+  _ = type_into(edit app, "r")
+  expect app.seed == 1 and app.day.daylight == 660 and app.day.falls == 0 and app.screen() is :map
+}
+
+test "no keys break the game, or turn the clock back" (seed: u32, choices: List<u8>) {
+  set_time_limit(120s)
+  var app = App.new(seed), session = ui.Session.new((80, 24))
+  _ = session.render((edit provider) => with ui.View = edit provider { show(edit app) })
+  for choice in choices.first_items(60) {
+    (daylight, was_over) = (app.day.daylight, app.day.is_over())
+    events = session.active_events()
+    session.send_event(events[choice % events.size])
+    _ = session.render((edit provider) => with ui.View = edit provider { show(edit app) })
+    expect was_over or app.day.daylight <= daylight
+  }
 }

@@ -1,0 +1,100 @@
+// The screens that are only read: a summit book, and the end of the day.
+import ./expedition { Expedition }
+import ./header
+import ./range { book_count }
+import ./stage { Ink, Stage }
+
+data Entry { signature: Text, lines: List<Text> }
+
+// The story is told in order, whichever summits the books are found on.
+const entries: [Entry; book_count] = [
+  Entry {
+    signature: "Ilse Varga and Tomas Rehn, 9 August 1931",
+    lines: [
+      "Up by the north crack, in hemp and felt soles. Tomas says",
+      "the next spire is near enough to spit on, and yet it will",
+      "cost us two days, down and up. If only one could walk there.",
+    ],
+  },
+  Entry {
+    signature: "Ilse Varga, 2 July 1934",
+    lines: [
+      "We threw a rope across, to haul the packs. I plucked it,",
+      "and watched the shiver run to the far side and come home",
+      "upside down. Did it until dark. Tomas cooked.",
+    ],
+  },
+  Entry {
+    signature: "Tomas Rehn, 17 September 1938",
+    lines: [
+      "She took three steps on the hauling rope today, tied to me",
+      "and to everything else that I could find. She says that the",
+      "trick is to tread on your own echo. I could not watch.",
+    ],
+  },
+  Entry {
+    signature: "Ilse Varga, 30 June 1947",
+    lines: [
+      "Alone this year. The tin has kept the rain out, and his",
+      "name is still in it. The wind came over the ridge just as",
+      "it used to, and I saw it coming, and I waited.",
+    ],
+  },
+  Entry {
+    signature: "Ilse Varga, 11 August 1962",
+    lines: [
+      "My last summit. I never did get across. Someone will, with",
+      "a better rope, and I have left the next line blank for her.",
+      "If you came here through the air: sign below.",
+    ],
+  },
+]
+
+const middle = stage.columns / 2
+
+// The book that she has just found.
+pub fn draw_book(edit on: Stage, day: Expedition) {
+  entry = entries[day.books_found.size - 1]
+  on.center(middle, 3, "Under the cairn is a rusted tin, and in the tin is a book.", :faint)
+  for row in 5..=16 { on.fill(6, row, 68, Ink.paper.color) }
+  on.center(middle, 6, "Summit book of {day.range.spires[day.spire].name}", :pencil, bold: true)
+  on.center(middle, 7, "─".repeat(62), :sunlit_rock)
+  for index, line in entry.lines { on.write(10, 9 + index, line, :pencil) }
+  on.write(70 - entry.signature.char_count(), 13, entry.signature, :pencil)
+
+  if day.lead() is some(book) {
+    on.write(
+      10,
+      15,
+      "In the margin: \"We left another on {day.range.spires[book].name}.\"",
+      :pencil,
+    )
+  } else {
+    on.center(middle, 18, "She sharpens the pencil, and signs.", :gold)
+  }
+}
+
+pub fn draw_ending(edit on: Stage, day: Expedition) {
+  (headline, detail) = if day.has_every_book() {
+    ("Every summit book is found.", "She has {header.duration(day.daylight)} of daylight to spare.")
+  } else if day.walk is some(walk) {
+    ("Night falls.", "The line to {day.range.spires[walk.to].name} will have to wait.")
+  } else {
+    ("Night falls.", "She beds down on {day.range.spires[day.spire].name}, under the stars.")
+  }
+
+  on.center(middle, 5, headline, :gold, bold: true)
+  on.center(middle, 6, detail, :text)
+
+  found = day.books_found.size
+  on.center(middle + 1, 9, "◆ ".repeat(found) + "◇ ".repeat(book_count - found), :gold)
+  tallies = [
+    ("Summit books", found),
+    ("Lines walked", day.lines.size),
+    ("Ripples canceled", day.ripples_canceled),
+    ("Falls", day.falls),
+  ]
+  for index, (title, count) in tallies {
+    on.center(middle, 11 + index, title.pad_end(18) + "{count}".pad_start(4), :text)
+  }
+}
