@@ -4,7 +4,7 @@ import ./expedition { Expedition }
 import ./plan { Plan }
 import ./range { Direction, Range, SpireId }
 
-pub type Screen = map | rigging | line | book | ending
+pub type Screen = help | map | rigging | line | book | ending
 
 pub type App {
   pub readonly seed: u32,
@@ -13,12 +13,14 @@ pub type App {
   pub readonly heading: SpireId? = none,
   pub plan: Plan? = none,
   pub readonly last_turn: Turn? = none,
+  pub shows_help: Bool = false,
   is_reading: Bool = false,
 }
 
 pub fn App.new(seed: u32) -> App { App { seed, day: Expedition.new(Range.new(Int(seed))) } }
 
 pub fn App.screen(self) -> Screen {
+  if @shows_help { return :help }
   if @is_reading { return :book }
   if @day.is_over() { return :ending }
   if @day.walk is not none { :line } else if @plan is not none { :rigging } else { :map }

@@ -1,5 +1,6 @@
-// The screens that are only read: a summit book, and the end of the day.
-import ./expedition { Expedition }
+// The screens that are only read: the instructions, a summit book, and the end of the day.
+import ./expedition { Expedition, fall_minutes }
+import ./wind { turns_in_sight }
 import ./header
 import ./range { book_count }
 import ./stage { Ink, Stage }
@@ -51,6 +52,60 @@ const entries: [Entry; book_count] = [
 ]
 
 const middle = stage.columns / 2
+
+pub fn draw_help(edit on: Stage) {
+  on.center(middle, 1, "W A V E S   I N   T H E   H I G H L I N E", :gold, bold: true)
+  on.center(middle, 2, "●⠤⠤⠤⠤⠔⠊⠑⠢⠤⠤⠤⠢⢄⡠⠔⠤⠤⠤⠤⠤⠤⠔⠊⠑⠢⠤⠤⠤⠢⢄⡠⠔⠤⠤⠤⠤●", :webbing)
+  topics: List<(Text, List<Text>)> = [
+    (
+      "Explore",
+      [
+        "Find the range's {book_count} summit books (◆) before dark. Pick a spire,",
+        "choose anchors and tension, and walk the line.",
+      ],
+    ),
+    (
+      "Ripples",
+      [
+        "Each step sends a dip (-1) toward both anchors, where it flips",
+        "to a crest (+1) and returns. Ripples add up where they meet.",
+      ],
+    ),
+    (
+      "Stances",
+      [
+        "Each move holds only some heights of the line under her. Any",
+        "other throws her onto the leash, which costs {fall_minutes} minutes.",
+      ],
+    ),
+    (
+      "Timing",
+      [
+        "A step onto a crest cancels it. A crouch soaks up the ripples",
+        "under her, but she can't step straight out of one.",
+      ],
+    ),
+    (
+      "Gusts",
+      [
+        "Arrows in the sky count down from {turns_in_sight}, then add crests (↑) or",
+        "dips (↓). A tighter line catches less of them.",
+      ],
+    ),
+    (
+      "Plan",
+      [
+        "The rows under the line give its height in the next {turns_in_sight} turns,",
+        "apart from what she has yet to add. A turn takes a minute.",
+      ],
+    ),
+  ]
+  for index, (title, lines) in topics {
+    row = 4 + 3 * index
+    on.write(4, row, title, :gold)
+    for below, line in lines { on.write(14, row + below, line, :text) }
+  }
+}
 
 // The book that she has just found.
 pub fn draw_book(edit on: Stage, day: Expedition) {

@@ -66,10 +66,10 @@ pub fn Stage.center(edit self, middle: Int, row: Int, text: Str, ink: Ink, bold:
   @write(middle - text.char_count() / 2, row, text, ink, bold)
 }
 
-// Lists keys and what they do along the bottom row.
+// Lists keys and what they do along the bottom row, and then those that work on every screen.
 pub fn Stage.list_keys(edit self, keys: [(Str, Str)]) {
   var column = 1
-  for (key, action) in keys {
+  for (key, action) in keys + [("?", "help"), ("q", "quit")] {
     @write(column, rows - 1, key, :gold)
     column += key.char_count() + 1
     @write(column, rows - 1, action, :faint)

@@ -56,7 +56,9 @@ fn pressed<T: Copy>(keys: [(Key, T)]) -> T? {
 }
 
 fn handle_keys(edit app: App) {
+  if ui.is_pressed(:char('?')) { app.shows_help = not app.shows_help }
   match app.screen() {
+    :help => if ui.is_pressed(:enter) or ui.is_pressed(:escape) { app.shows_help = false }
     :map => {
       if pressed(direction_keys) is some(direction) { app.face(direction) }
       if ui.is_pressed(:enter) { app.set_out() }
@@ -87,22 +89,20 @@ fn draw(app: App) -> Stage {
   day = app.day
   here = day.range.spires[day.spire].name
   match app.screen() {
+    :help => {
+      pages.draw_help(edit on)
+      on.list_keys([("Enter", "play")])
+    }
     :map => {
       header.draw(edit on, day, "Range {app.seed}, on {here}")
       chart.draw(edit on, day, app.heading)
-      on.list_keys([("←↑↓→", "pick a spire"), ("Enter", "go"), ("q", "quit")])
+      on.list_keys([("←↑↓→", "pick a spire"), ("Enter", "go")])
     }
     :rigging => {
       plan = app.plan else panic("this screen only shows with a plan")
       header.draw(edit on, day, "{here} to {day.range.spires[plan.to].name}")
       plan_page.draw(edit on, plan, day.range.gap(day.spire, plan.to))
-      on.list_keys([
-        ("↑↓", "row"),
-        ("←→", "choose"),
-        ("Enter", "rig it"),
-        ("Esc", "map"),
-        ("q", "quit"),
-      ])
+      on.list_keys([("↑↓", "row"), ("←→", "choose"), ("Enter", "rig it"), ("Esc", "map")])
     }
     :line => {
       walk = day.walk else panic("this screen only shows during a walk")
@@ -111,17 +111,17 @@ fn draw(app: App) -> Stage {
       header.draw(edit on, day, "To {there}, {line.tension.name}: {line.tension.speed} a turn")
       scene.draw(edit on, walk.crossing)
       readout.draw(edit on, walk.crossing, app.last_turn)
-      on.list_keys([("x", "turn back ({pulley_minutes} min)"), ("q", "quit")])
+      on.list_keys([("x", "turn back ({pulley_minutes} min)")])
     }
     :book => {
       header.draw(edit on, day, "Range {app.seed}, on {here}")
       pages.draw_book(edit on, day)
-      on.list_keys([("Enter", "close the book"), ("q", "quit")])
+      on.list_keys([("Enter", "close the book")])
     }
     :ending => {
       header.draw(edit on, day, "Range {app.seed}")
       pages.draw_ending(edit on, day)
-      on.list_keys([("r", "this range again"), ("n", "a new range"), ("q", "quit")])
+      on.list_keys([("r", "this range again"), ("n", "a new range")])
     }
   }
 

@@ -155,3 +155,10 @@ test "no keys break the game, or turn the clock back" (seed: u32, choices: List<
     expect was_over or app.day.daylight <= daylight
   }
 }
+
+test "? shows the instructions, where no key plays a turn" {
+  var app = on_a_line()
+  expect type_into(edit app, "?" + right + "b").contains("H I G H L I N E")
+  expect type_into(edit app, "\r").contains("lean forward")
+  expect app.walking().at == 0 and app.day.falls == 0
+}
