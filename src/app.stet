@@ -1,10 +1,18 @@
 // The state of the interface, and what the player can do to it. It knows nothing about drawing.
-import ./crossing { Move, Turn }
+import ./crossing { Crossing, Move, Turn }
 import ./expedition { Expedition }
 import ./plan { Plan }
 import ./range { Direction, Range, SpireId }
 
 pub type Screen = help | map | rigging | line | book | ending
+
+// After a move, the picture shows the ripples running on from where they were. It's only for
+// show: the turn has been played, and the next key needn't wait for it.
+pub data Glide { from: Crossing, frame: Int = 1 }
+
+const glide_frames = 8
+
+pub fn Glide.drift(self) -> F64 { F64(@from.line.tension.speed * @frame) / F64(glide_frames) }
 
 pub type App {
   pub readonly seed: u32,
@@ -13,6 +21,7 @@ pub type App {
   pub readonly heading: SpireId? = none,
   pub plan: Plan? = none,
   pub readonly last_turn: Turn? = none,
+  pub readonly glide: Glide? = none,
   pub shows_help: Bool = false,
   is_reading: Bool = false,
 }
@@ -46,14 +55,21 @@ pub fn App.rig_plan(edit self) {
 
   // allow(slow-guard): it checks a few short lists, once for each line.
   @day.rig(plan.to, plan.rig)
-  (@heading, @last_turn) = (none, none)
+  (@heading, @last_turn, @glide) = (none, none, none)
 }
 
 pub fn App.play(edit self, move: Move) {
   if not @day.allows(move) { return }
+  @glide = @day.walk.map(walk => Glide { from: walk.crossing })
   books_before = @day.books_found.size
   @last_turn = @day.play(move)
   @is_reading = @day.books_found.size > books_before
+}
+
+pub fn App.advance_glide(edit self) {
+  edit glide = @glide else return
+  glide.frame += 1
+  if glide.frame >= glide_frames { @glide = none }
 }
 
 pub fn App.close_book(edit self) { @is_reading = false }

@@ -14,9 +14,9 @@ const choice_columns = 22
 
 data Choice { title: Str, detail: Text, is_chosen: Bool }
 
-pub fn draw(edit on: Stage, plan: Plan, gap: Gap) {
+pub fn draw(edit on: Stage, plan: Plan, gap: Gap, daylight: Int) {
   crossing = plan.rig.string_across(gap)
-  scene.draw(edit on, crossing)
+  scene.draw(edit on, crossing, daylight)
   draw_rehearsal(edit on, crossing, plan.rig.rehearse(gap))
 
   tensions = Tension.all.map(tension => Choice {

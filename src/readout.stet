@@ -6,7 +6,7 @@ import ./stage { Ink, Stage }
 const ripples_row = 12
 const forecast_row = 14
 const message_row = 18
-const moves_row = 19
+const moves_row = 20
 const move_columns = 16
 
 pub fn draw(edit on: Stage, crossing: Crossing, last_turn: Turn?) {
@@ -80,12 +80,12 @@ fn draw_move(edit on: Stage, crossing: Crossing, move: Move) {
   column = 1 + Int(move) * move_columns
   (key, title) = key_and_title(move)
   is_climb = crossing.pose is :hanging and move is :wait
-  on.write(column, moves_row + 1, key, :gold, bold: true)
-  on.write(column + 2, moves_row + 1, if is_climb { "climb back" } else { title }, :text)
-  on.write(column, moves_row + 2, "holds {signed(move.lowest)} to {signed(move.highest)}", :faint)
+  on.write(column, moves_row, key, :gold, bold: true)
+  on.write(column + 2, moves_row, if is_climb { "climb back" } else { title }, :text)
+  on.write(column, moves_row + 1, "holds {signed(move.lowest)} to {signed(move.highest)}", :faint)
 
   (verdict, ink) = preview(crossing, move)
-  on.write(column, moves_row + 3, verdict, ink)
+  on.write(column, moves_row + 2, verdict, ink)
 }
 
 fn preview(crossing: Crossing, move: Move) -> (Text, Ink) {

@@ -2,7 +2,7 @@
 import math { pi }
 import extra/tui { Color }
 import ./crossing { Crossing, Pose }
-import ./line { Line }
+import ./line { Cell, Line, Tension }
 import ./stage { Ink, Stage }
 import ./wind
 
@@ -23,12 +23,13 @@ pub fn column_of(line: Line, cell: Int) -> Int {
   (stage.columns - line.cells.size * cell_columns) / 2 + cell * cell_columns
 }
 
-pub fn draw(edit on: Stage, crossing: Crossing) {
-  draw_sky(edit on)
+// Between turns, `drift` is how many cells the ripples have run since `crossing`.
+pub fn draw(edit on: Stage, crossing: Crossing, daylight: Int, drift: F64 = 0.0) {
+  draw_sky(edit on, daylight)
   draw_spires(edit on, crossing.line)
   draw_gusts(edit on, crossing)
-  draw_line(edit on, crossing.line)
-  draw_highliner(edit on, crossing)
+  draw_line(edit on, crossing.line, drift)
+  draw_highliner(edit on, crossing, drift)
 }
 
 data Rgb { red: Int, green: Int, blue: Int }
@@ -43,13 +44,35 @@ fn Rgb.toward(self, other: Rgb, part: Int, whole: Int) -> Rgb {
 
 fn Rgb.color(self) -> Color { :rgb(u8(@red), u8(@green), u8(@blue)) }
 
-fn draw_sky(edit on: Stage) {
-  zenith = Rgb { red: 22, green: 52, blue: 108 }
-  horizon = Rgb { red: 70, green: 118, blue: 168 }
+// The sky turns to sunset over the last of the daylight.
+const sunset_minutes = 240
+
+fn draw_sky(edit on: Stage, daylight: Int) {
+  dusk = max(sunset_minutes - daylight, 0)
+  zenith = Rgb { red: 22, green: 52, blue: 108 }.toward(
+    Rgb { red: 24, green: 16, blue: 56 },
+    dusk,
+    sunset_minutes,
+  )
+  horizon = Rgb { red: 70, green: 118, blue: 168 }.toward(
+    Rgb { red: 168, green: 78, blue: 72 },
+    dusk,
+    sunset_minutes,
+  )
   for row in top_row..=bottom_row {
     sky = zenith.toward(horizon, row - top_row, bottom_row - top_row)
     on.fill(0, row, stage.columns, sky.color())
+    for column in 0..stage.columns {
+      if bottom_row - row < ridge_rows(column) {
+        on.fill(column, row, 1, sky.toward(zenith, 2, 5).color())
+      }
+    }
   }
+}
+
+// The height of the far mountains, which is two zigzags added together.
+fn ridge_rows(column: Int) -> Int {
+  ((column % 26 - 13).abs() + ((column + 5) % 14 - 7).abs()) / 5
 }
 
 // How far each row of a spire reaches past its anchor, from two rows above the line down.
@@ -91,31 +114,40 @@ table gust_arrow(lift: Int) -> Str {
   else => "⇊"
 }
 
-// Beyond an anchor, the line is its own upside-down mirror image, which pins the curve there.
-fn mirrored_height(line: Line, cell: Int) -> Int {
+// Beyond an anchor, the line is its own upside-down mirror image. That pins the curve at the
+// anchor, and brings each ripple back flipped.
+fn mirrored_cell(line: Line, at: Int) -> Cell {
   size = line.cells.size
-  if cell < 0 { return -line.cells[-1 - cell].height() }
-  if cell >= size { -line.cells[2 * size - 1 - cell].height() } else { line.cells[cell].height() }
+  folded = at.floor_mod(2 * size)
+  if folded < size { return line.cells[folded] }
+  image = line.cells[2 * size - 1 - folded]
+  Cell { onward: -image.homeward, homeward: -image.onward }
 }
 
-// The height of a smooth curve through the middles of the cells, which are at whole positions.
-fn curve(line: Line, position: F64) -> F64 {
-  cell = position.floor().to_int() else panic("the position is on the line")
-  blend = (1.0 - ((position - F64(cell)) * pi).cos()) / 2.0
-  F64(mirrored_height(line, cell)) * (1.0 - blend) + F64(mirrored_height(line, cell + 1)) * blend
+// A smooth curve through the middles of the cells, which are at whole positions.
+fn curve(line: Line, position: F64, ripple: fn(Cell) -> Int) -> F64 {
+  at = position.floor().to_int() else panic("the position is near the line")
+  blend = (1.0 - ((position - F64(at)) * pi).cos()) / 2.0
+  F64(ripple(mirrored_cell(line, at))) * (1.0 - blend)
+    + F64(ripple(mirrored_cell(line, at + 1))) * blend
+}
+
+fn drawn_height(line: Line, position: F64, drift: F64) -> F64 {
+  curve(line, position - drift, cell => cell.onward)
+    + curve(line, position + drift, cell => cell.homeward)
 }
 
 // The row of dots for a position on the line. A wave that's too large for the picture is cut off.
-fn dot_row(line: Line, position: F64) -> Int {
-  level = F64(line_row * dots_down + 1) - curve(line, position) * dots_per_height
+fn dot_row(line: Line, position: F64, drift: F64) -> Int {
+  level = F64(line_row * dots_down + 1) - drawn_height(line, position, drift) * dots_per_height
   level.round().to_int_clamped((top_row + 3) * dots_down, (bottom_row + 1) * dots_down - 1)
 }
 
-fn draw_line(edit on: Stage, line: Line) {
+fn draw_line(edit on: Stage, line: Line, drift: F64) {
   dots_per_cell = cell_columns * dots_across
-  var glyphs = Map<(Int, Int), Int>(), previous = dot_row(line, -0.5)
+  var glyphs = Map<(Int, Int), Int>(), previous = dot_row(line, -0.5, drift)
   for x in 0..line.cells.size * dots_per_cell {
-    y = dot_row(line, (F64(x) + 0.5) / F64(dots_per_cell) - 0.5)
+    y = dot_row(line, (F64(x) + 0.5) / F64(dots_per_cell) - 0.5, drift)
 
     // A steep stretch needs the dots between this one and the last.
     joined = previous + (y - previous).sign()
@@ -142,8 +174,8 @@ table figure(pose: Pose) -> [Str; 3] {
   :hanging                => [` ┃ `, `\o/`, `/ \`]
 }
 
-fn draw_highliner(edit on: Stage, crossing: Crossing) {
-  underfoot = dot_row(crossing.line, F64(crossing.at)) / dots_down
+fn draw_highliner(edit on: Stage, crossing: Crossing, drift: F64) {
+  underfoot = dot_row(crossing.line, F64(crossing.at), drift) / dots_down
   first_row = if crossing.pose is :hanging { underfoot + 1 } else { underfoot - 3 }
   for row, text in figure(crossing.pose) {
     for offset, char in text.char_list() {
@@ -151,5 +183,15 @@ fn draw_highliner(edit on: Stage, crossing: Crossing) {
       column = column_of(crossing.line, crossing.at) + offset
       on.write(column, first_row + row, "{char}", :text, bold: true)
     }
+  }
+}
+
+test "the picture's ripples drift to just where the rules put them" (tension: Tension, at: u8) {
+  var before = Line.still(9, tension)
+  before.push(Int(at) % 9, -1)
+  var after = copy before
+  after.travel()
+  for index, cell in after.cells {
+    expect drawn_height(before, F64(index), F64(tension.speed)) == F64(cell.height())
   }
 }

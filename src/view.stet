@@ -13,6 +13,8 @@ import ./readout
 import ./scene
 import ./stage { Stage }
 
+const frame_time = 25ms
+
 // This runs again after every key or timer, so it changes the state only inside a handler.
 pub fn show(edit app: App) {
   ui.with_size((columns, rows) => {
@@ -28,6 +30,7 @@ pub fn show(edit app: App) {
     })
   })
 
+  if app.glide is not none and ui.every("glide", frame_time) { app.advance_glide() }
   if ui.is_pressed(:char('q')) { ui.quit() }
 }
 
@@ -101,7 +104,7 @@ fn draw(app: App) -> Stage {
     :rigging => {
       plan = app.plan else panic("this screen only shows with a plan")
       header.draw(edit on, day, "{here} to {day.range.spires[plan.to].name}")
-      plan_page.draw(edit on, plan, day.range.gap(day.spire, plan.to))
+      plan_page.draw(edit on, plan, day.range.gap(day.spire, plan.to), day.daylight)
       on.list_keys([("↑↓", "row"), ("←→", "choose"), ("Enter", "rig it"), ("Esc", "map")])
     }
     :line => {
@@ -109,7 +112,11 @@ fn draw(app: App) -> Stage {
       line = walk.crossing.line
       there = day.range.spires[walk.to].name
       header.draw(edit on, day, "To {there}, {line.tension.name}: {line.tension.speed} a turn")
-      scene.draw(edit on, walk.crossing)
+      match app.glide {
+        some(glide) => scene.draw(edit on, glide.from, day.daylight, glide.drift())
+        none => scene.draw(edit on, walk.crossing, day.daylight)
+      }
+
       readout.draw(edit on, walk.crossing, app.last_turn)
       on.list_keys([("x", "turn back ({pulley_minutes} min)")])
     }

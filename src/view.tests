@@ -30,9 +30,17 @@ test "each key makes its move" {
   expect app.walking().pose == :on_line(pose)
 }
 
-test "after a fall she hangs below the line" {
-  var app = on_a_line()
-  expect type_into(edit app, "b").lines()[9].contains("┃")
+test "the ripples glide for a moment, and then a fall shows her below the line" {
+  var app = on_a_line(), session = ui.Session.new((80, 24)), pictures = List<Text>()
+  session.send_keys(right + "b")
+  for _ in 0..8 {
+    frame = session.render((edit provider) => with ui.View = edit provider { show(edit app) })
+    pictures.push(frame.text())
+    session.advance(frame_time)
+  }
+
+  expect pictures[0] != pictures[3] and not pictures[3].lines()[9].contains("┃")
+  expect pictures[7].lines()[9].contains("┃") and session.next_timeout() is none
 }
 
 test "a small terminal asks for room, and plays no turn" {
