@@ -81,7 +81,7 @@ pub fn draw_help(edit on: Stage) {
     (
       "Timing",
       [
-        "A step onto a crest cancels it. A crouch soaks up the ripples",
+        "A step onto a crest of +1 cancels it. A crouch soaks up ripples",
         "under her, but she can't step straight out of one.",
       ],
     ),

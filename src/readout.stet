@@ -36,16 +36,16 @@ fn label(edit on: Stage, crossing: Crossing, row: Int, text: Str) {
 }
 
 fn draw_ripples(edit on: Stage, crossing: Crossing) {
-  label(edit on, crossing, ripples_row, "now ›")
-  label(edit on, crossing, ripples_row + 1, "now ‹")
+  label(edit on, crossing, ripples_row, "now →")
+  label(edit on, crossing, ripples_row + 1, "now ←")
   for at, cell in crossing.line.cells {
     column = column_of(crossing.line, at)
     if cell.onward != 0 {
-      on.write(column, ripples_row, "{signed(cell.onward)}›", height_ink(cell.onward))
+      on.write(column, ripples_row, signed(cell.onward), height_ink(cell.onward))
     }
 
     if cell.homeward != 0 {
-      on.write(column, ripples_row + 1, "{signed(cell.homeward)}‹", height_ink(cell.homeward))
+      on.write(column, ripples_row + 1, signed(cell.homeward), height_ink(cell.homeward))
     }
   }
 }

@@ -27,9 +27,11 @@ pub fn column_of(line: Line, cell: Int) -> Int {
 pub fn draw(edit on: Stage, crossing: Crossing, daylight: Int, drift: F64 = 0.0) {
   draw_sky(edit on, daylight)
   draw_spires(edit on, crossing.line)
-  draw_gusts(edit on, crossing)
   draw_line(edit on, crossing.line, drift)
   draw_highliner(edit on, crossing, drift)
+
+  // Gusts come last, so that neither she nor a high crest can hide one.
+  draw_gusts(edit on, crossing)
 }
 
 data Rgb { red: Int, green: Int, blue: Int }

@@ -52,7 +52,7 @@ test "a small terminal asks for room, and plays no turn" {
 test "the screen shows the ripples, and what each move would come to" {
   var app = on_a_line()
   lines = type_into(edit app, right + " ").lines()
-  expect lines[12].trim() == "now › +1›      -1›"
+  expect lines[12].trim() == "now → +1       -1"
   expect lines[22].words().list().join(" ") == "✓ +1 cancels ✓ 0 ✓ 0 ✗ 0 falls ✗ 0 falls"
   expect type_into(edit app, right).contains("her step cancels a crest")
 }
