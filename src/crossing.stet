@@ -12,10 +12,13 @@ pub table Move | lowest: Int | highest: Int {
   lean_forward | 2           | 3
 }
 
-pub fn Move.holds(self, height: Int) -> Bool {
-  claim result == (@lowest <= height <= @highest)
+pub fn Move.holds(self, height: Int) -> Bool { @lowest <= height <= @highest }
 
-  height >= @lowest and height <= @highest
+// Only a wave of more than 3 leaves her with no stance to take where she is.
+claim every height: Int {
+  if -3 <= height <= 3 {
+    Move.all.any(move => move is not :step and move.holds(height))
+  }
 }
 
 // A footfall sends a dip of this size each way.
@@ -47,6 +50,7 @@ pub fn Crossing.new(length: Length, tension: Tension, take sky: Sky) -> Crossing
 // She has to get up from a crouch before she steps, and from the leash before anything else.
 pub fn Crossing.allows(self, move: Move) -> Bool {
   claim if move is :wait { result }
+  claim if @pose is :on_line(_) and move is not :step { result }
 
   match @pose {
     :hanging => move is :wait
@@ -139,6 +143,7 @@ pub fn Crossing.play(edit self, move: Move) -> Outcome {
   require @allows(move)
 
   claim result == (old self).outcome(move)
+  claim @line.cells.size == (old @line).cells.size and @line.tension == (old @line).tension
   claim result is :arrived or (@pose is :hanging) == (result is :fell(_))
   claim if old @pose is :hanging { result == :held(0) }
   claim result is :arrived or @at == (old self).target(move)

@@ -10,11 +10,7 @@ pub table Tension | speed: Int | gust_width: Int {
 // The ripples in one cell, by the way that they're running. A crest is positive and a dip negative.
 pub data Cell { onward: Int = 0, homeward: Int = 0 }
 
-pub fn Cell.height(self) -> Int {
-  claim result == @onward + @homeward
-
-  @onward + @homeward
-}
+pub fn Cell.height(self) -> Int { @onward + @homeward }
 
 // In cells. No ripple is fast enough to meet both anchors in one turn.
 pub type Length = Size where it >= 4
