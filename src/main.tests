@@ -19,6 +19,20 @@ test "q quits, and the terminal is put back" {
   expect Stdout.out.contains("quit")
 }
 
+test "--seed picks the range" {
+  run_as_written()
+  Env.arguments = ["--seed", "4294967295"]
+  Stdin.after(1s, "\r")
+  Stdin.after(2s, "q")
+  expect main() == 0 and Stdout.out.contains("4294967295")
+}
+
+test "a seed that's out of range is refused" {
+  Env.arguments = ["--seed", each("-1", "4294967296", "alps")]
+  Stdin.after(1s, "q")
+  expect main() == 2
+}
+
 test "Ctrl-C isn't a success" {
   run_as_written()
   Stdin.after(1s, "\x03")
