@@ -9,7 +9,7 @@ pub table Ink | color: Color {
   panel       | :rgb(16, 19, 28)
   highlight   | :rgb(58, 66, 92)
   text        | :rgb(226, 228, 235)
-  faint       | :rgb(128, 137, 160)
+  faint       | :rgb(146, 148, 154)
   good        | :rgb(130, 224, 140)
   bad         | :rgb(255, 112, 104)
   gold        | :rgb(255, 214, 102)
