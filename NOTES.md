@@ -21,3 +21,17 @@
 6. **A fall costs daylight and nothing else.** She keeps her place and her books, and can always
    climb back.
 7. **Every range can be finished.** All of its books can be reached before dark.
+
+## Other rules
+- The day runs from 08:00 to 19:00. Anything can be begun while there's light, and a step onto a
+  summit in the last minute still finds its book. The game ends at dusk or with the fifth book.
+- A fall stills the line, and the gusts in sight blow past. If she fell on a step, she hangs from the
+  cell that she stepped to. The step off the last cell onto rock is always safe.
+- A line that she has walked stays up, and a pulley crosses it either way in 10 minutes. Turning back
+  also takes 10 minutes, and takes the line down.
+- She sees the spires next to any summit that she has stood on, and their books. The map also marks
+  the earliest book on the range's trail that she lacks. The trail is at most eight crossings long.
+- Gaps get wider and windier away from the start. Only a gale has gusts of double strength (⇈ ⇊).
+- The books tell one story, in the order that they're found.
+- On a terminal under 80 by 24, the game asks for room and no key plays a turn.
+- `q` quits at once, without asking.
