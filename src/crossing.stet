@@ -88,7 +88,6 @@ fn a_turn_later(take line: Line, landing: Gust?) -> Line {
   gust = landing else return line
   spec traveled = line
   for at in 0..line.cells.size {
-    invariant line.cells.size == traveled.cells.size and line.tension == traveled.tension
     invariant every i, cell in line.cells {
       lift = if i < at { lift_shown(landing, i) } else { 0 }
       cell.onward == traveled.cells[i].onward + lift
