@@ -96,3 +96,8 @@ test "planning usually wins a new range, and holding the step key seldom does" {
   expect wins(:careful, 100) >= 90
   expect wins(:reckless, 100) <= 25
 }
+
+// A day that begins on this line, whether or not a range has its like.
+pub fn day_on(take crossing: Crossing) -> Expedition {
+  Expedition { ..Expedition.new(Range.new(1)), walk: Walk { to: 5, crossing } }
+}

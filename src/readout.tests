@@ -16,7 +16,7 @@ fn text_in_cell(row: Str, crossing: Crossing, at: Int) -> Text {
   row.char_list()[column..column + cell_columns].map(char => "{char}").join("").trim()
 }
 
-test "the screen shows every gust in sight, and the height that she then meets" (
+test "the screen shows the height that she then meets" (
   length: RiggedLength,
   tension: Tension,
   seed: Int,
@@ -26,15 +26,6 @@ test "the screen shows every gust in sight, and the height that she then meets" 
   var crossing = Crossing.new(length, tension, Sky.new(:gale, seed))
   for pick in picks {
     rows = screen_rows(crossing)
-    for index, gust in crossing.sky.in_sight {
-      for at in 0..length {
-        is_covered = gust is some(coming) and coming.lift_at(at) != 0
-        text = text_in_cell(rows[4 - index], crossing, at)
-        expect ["↑", "↓", "⇈", "⇊"].any(arrow => text.contains(arrow)) == is_covered
-      }
-
-      expect rows[4 - index].contains("{index + 1}") == (gust is not none)
-    }
 
     // Safe moves keep the line lively, where a fall would still it.
     allowed = Move.all.filter(move => crossing.allows(move))

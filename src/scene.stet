@@ -23,15 +23,13 @@ pub fn column_of(line: Line, cell: Int) -> Int {
   (stage.columns - line.cells.size * cell_columns) / 2 + cell * cell_columns
 }
 
-// Between turns, `drift` is how many cells the ripples have run since `crossing`.
+// Draws all but the gusts. Between turns, `drift` is how many cells the ripples have run since
+// `crossing`.
 pub fn draw(edit on: Stage, crossing: Crossing, daylight: Int, drift: F64 = 0.0) {
   draw_sky(edit on, daylight)
   draw_spires(edit on, crossing.line)
   draw_line(edit on, crossing.line, drift)
   draw_highliner(edit on, crossing, drift)
-
-  // Gusts come last, so that neither she nor a high crest can hide one.
-  draw_gusts(edit on, crossing)
 }
 
 data Rgb { red: Int, green: Int, blue: Int }
@@ -97,7 +95,7 @@ fn draw_spires(edit on: Stage, line: Line) {
 }
 
 // A gust sinks a row each turn, with the number of turns until it lands in its middle.
-fn draw_gusts(edit on: Stage, crossing: Crossing) {
+pub fn draw_gusts(edit on: Stage, crossing: Crossing) {
   for index, sighted in crossing.sky.in_sight {
     gust = sighted else continue
     first = column_of(crossing.line, max(gust.first_cell, 0))

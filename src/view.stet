@@ -117,6 +117,9 @@ fn draw(app: App) -> Stage {
         none => scene.draw(edit on, walk.crossing, day.daylight)
       }
 
+      // Gusts never glide, since a countdown that lagged would be wrong. They're drawn over the
+      // scene, so that neither she nor a high crest can hide one.
+      scene.draw_gusts(edit on, walk.crossing)
       readout.draw(edit on, walk.crossing, app.last_turn)
       on.list_keys([("x", "turn back ({pulley_minutes} min)")])
     }

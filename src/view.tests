@@ -99,7 +99,7 @@ test "Esc leaves a plan, at no cost" {
   expect app.screen() is :map and app.day.daylight == 660
 }
 
-table key_for(move: Move) -> Str {
+pub table key_for(move: Move) -> Str {
   :step         => right
   :wait         => up
   :crouch       => down
