@@ -24,8 +24,23 @@ fn Picture.of(frame: Frame) -> Picture {
 
 // What a row has above or below each of the line's cells.
 fn Picture.cells(self, row: Int) -> List<Text> {
-  chars = @rows[row].char_list()
-  chars[@first_column..@end_column].chunks(3).map(cell => cell.map(char => "{char}").join(""))
+  in_columns(@rows[row].char_list()[@first_column..@end_column], 3)
+}
+
+fn in_columns(chars: [Char], width: Int) -> List<Text> {
+  chars.chunks(width).map(column => column.map(char => "{char}").join(""))
+}
+
+fn Picture.row_labeled(self, label: Str) -> Int {
+  @rows.find_where(row => row.trim().starts_with(label)) else panic("no row is labeled {label}")
+}
+
+// The numbers in a row, where a blank or a dot is 0.
+fn Picture.numbers(self, label: Str) -> List<Int> {
+  @cells(@row_labeled(label)).map(text => match text.trim() {
+    "" | "·" => 0
+    number => number.to_int() else panic("{number} isn't a height")
+  })
 }
 
 // The instructions say that ↑ adds a crest and ↓ a dip.
@@ -51,7 +66,80 @@ fn expect_gusts(picture: Picture, crossing: Crossing) {
   }
 }
 
-fn App.walking(self) -> Crossing? { @day.walk.map(walk => walk.crossing) }
+fn expect_heights(picture: Picture, crossing: Crossing) {
+  expect picture.numbers("now →") == crossing.line.cells.map(cell => cell.onward)
+  expect picture.numbers("now ←") == crossing.line.cells.map(cell => cell.homeward)
+  for index, label in ["next", "in 2", "in 3", "in 4"] {
+    foreseen = crossing.forecast()[index]
+    expect picture.numbers(label) == foreseen.cells.map(cell => cell.onward + cell.homeward)
+  }
+}
+
+// Her cell is shaded in each row of the forecast, and so are those that she could step to by then.
+fn expect_reach(frame: Frame, picture: Picture, crossing: Crossing) {
+  turns_to_get_up = if crossing.pose is :hanging | :on_line(:crouch) { 1 } else { 0 }
+  for turns in 1..=4 {
+    runs = frame.runs()[picture.row_labeled("next") + turns - 1]
+    colors = runs.flat_map(run => List.filled(run.text.char_count(), run.style.background))
+    for at in 0..crossing.line.cells.size {
+      is_shaded = colors[picture.first_column + 3 * at] != colors[0]
+      expect is_shaded == (0 <= at - crossing.at <= turns - turns_to_get_up)
+    }
+  }
+}
+
+table title(move: Move) -> Str {
+  :step         => "→ step"
+  :wait         => "↑ wait"
+  :crouch       => "↓ crouch"
+  :lean_back    => "b lean back"
+  :lean_forward => "f lean forward"
+}
+
+fn with_sign(height: Int) -> Text { "{if height > 0 { "+" } else { "" }}{height}" }
+
+// Plays the move on a copy, to find what the screen should have said of it.
+fn true_verdict(take crossing: Crossing, move: Move) -> Text {
+  if not crossing.allows(move) { return "get up first" }
+  match crossing.play(move) {
+    :arrived => "✓ onto rock"
+    :fell(height) => "✗ {with_sign(height)} falls"
+    :held(height) => {
+      // A step leaves a dip running each way, unless it has met a crest.
+      underfoot = crossing.line.cells[crossing.at]
+      has_canceled = move is :step and (underfoot.onward == 0 or underfoot.homeward == 0)
+      "✓ {with_sign(height)}{if has_canceled { " cancels" } else { "" }}"
+    }
+  }
+}
+
+fn expect_moves(picture: Picture, crossing: Crossing) {
+  rows = picture.rows[20..=22].map(row => in_columns(row.char_list(), 16))
+  for index, move in Move.all {
+    shown = rows.map(row => row[index].trim())
+    is_climb = crossing.pose is :hanging and move is :wait
+    expect shown[0] == if is_climb { "↑ climb back" } else { title(move) }
+    expect shown[1] == "holds {with_sign(move.lowest)} to {with_sign(move.highest)}"
+    expect shown[2] == true_verdict(crossing, move)
+  }
+}
+
+// Once the picture is at rest, she's in her cell, and the webbing is up at a crest and down at a
+// dip. Those of more than 3 may be cut off, or behind a gust.
+fn expect_scene(picture: Picture, crossing: Crossing) {
+  rows = List.filled_by(12, row => picture.cells(row))
+  for at, cell in crossing.line.cells {
+    has_figure =
+      rows[1..].any(row => row[at].chars.any(char => char is 'o' | '/' | '|' | '<' | '║'))
+    expect has_figure == (at == crossing.at)
+    if cell.height().abs() > 3 { continue }
+    expect any row in 1..12 {
+      rows[row][at].char_list()[1] is '⠁'..='⣿' and (8 - row).sign() == cell.height().sign()
+    }
+  }
+}
+
+fn App.walking(self) -> Crossing { (@day.walk else panic("she isn't on a line")).crossing }
 
 // Makes a move for each pick, and checks every frame from each key until the picture is at rest.
 // Returns the text of those frames.
@@ -62,12 +150,21 @@ fn watch(take start: Crossing, picks: [u8]) -> List<Text> {
       frame =
         session.render((edit provider) => with ui.View = edit provider { view.show(edit app) })
       if app.screen() is not :line { return screens }
-      expect_gusts(Picture.of(frame), app.walking() else panic("she's on the line"))
+
+      (picture, crossing) = (Picture.of(frame), app.walking())
+      expect_gusts(picture, crossing)
+      expect_heights(picture, crossing)
+      expect_reach(frame, picture, crossing)
+      expect_moves(picture, crossing)
       screens.push(frame.text())
-      session.advance(session.next_timeout() else break)
+
+      session.advance(session.next_timeout() else {
+        expect_scene(picture, crossing)
+        break
+      })
     }
 
-    session.send_keys(key_for(pick_move(app.walking() else panic("she's on the line"), pick)))
+    session.send_keys(key_for(pick_move(app.walking(), pick)))
   }
 
   screens
