@@ -38,10 +38,13 @@ pub type Crossing {
   pub readonly sky: Sky,
 }
   claim @at < @line.cells.size
-  // Nothing can knock her off again as she climbs back.
-  claim if @pose is :hanging {
-    @sky.in_sight[0] is none and every cell in @line.cells { cell == Cell {} }
-  }
+  // Nothing can knock her off again as she climbs back, and no gust is on its way.
+  claim if @pose is :hanging { @is_calm() }
+
+// The line is still, and the sky is empty.
+pub spec fn Crossing.is_calm(self) -> Bool {
+  (every cell in @line.cells { cell == Cell {} }) and every gust in @sky.in_sight { gust is none }
+}
 
 pub fn Crossing.new(length: Length, tension: Tension, take sky: Sky) -> Crossing {
   Crossing { line: Line.still(length, tension), at: 0, pose: :on_line(:wait), sky }
@@ -51,6 +54,11 @@ pub fn Crossing.new(length: Length, tension: Tension, take sky: Sky) -> Crossing
 pub fn Crossing.allows(self, move: Move) -> Bool {
   claim if move is :wait { result }
   claim if @pose is :on_line(_) and move is not :step { result }
+  claim if move is :step {
+    result == (@pose is :on_line(stance) and stance is not :crouch)
+  }
+
+  claim if @pose is :hanging { result == (move is :wait) }
 
   match @pose {
     :hanging => move is :wait
@@ -61,6 +69,8 @@ pub fn Crossing.allows(self, move: Move) -> Bool {
 
 // The cell that this move ends in. One past the last cell is the far spire.
 pub fn Crossing.target(self, move: Move) -> Size {
+  claim result - @at == if move is :step { 1 } else { 0 }
+
   if move is :step { @at + 1 } else { @at }
 }
 
@@ -144,6 +154,7 @@ pub fn Crossing.play(edit self, move: Move) -> Outcome {
   claim result == (old self).outcome(move)
   claim @line.cells.size == (old @line).cells.size and @line.tension == (old @line).tension
   claim result is :arrived or (@pose is :hanging) == (result is :fell(_))
+  claim if result is :held(_) { @pose == :on_line(move) }
   claim if old @pose is :hanging { result == :held(0) }
   claim result is :arrived or @at == (old self).target(move)
 
@@ -160,10 +171,17 @@ pub fn Crossing.play(edit self, move: Move) -> Outcome {
     }
   }
 
-  // **No gust comes unseen.** A new one can only appear at the far end of what's in sight.
-  claim if result is :held(_) {
-    every turn in 1..turns_in_sight { @sky.in_sight[turn - 1] == (old @sky).in_sight[turn] }
+  // **No gust comes unseen.** A new one can only appear at the far end of what's in sight. A fall
+  // lets them all blow past, and the step onto rock changes nothing.
+  claim match result {
+    :held(_) => every turn in 1..turns_in_sight {
+      @sky.in_sight[turn - 1] == (old @sky).in_sight[turn]
+    }
+    :fell(_) => @is_calm()
+    :arrived => identical(self, old self)
   }
+
+  claim @sky.wind == (old @sky).wind
 
   outcome = @outcome(move)
   match outcome {
@@ -186,4 +204,39 @@ pub fn Crossing.play(edit self, move: Move) -> Outcome {
   }
 
   outcome
+}
+
+// The crossing that this move would leave, for claims about more than one turn.
+pub fn Crossing.after(self, move: Move) -> Crossing {
+  require @allows(move)
+
+  var later = copy self
+  _ = later.play(move)
+  later
+}
+
+// Whatever she does on the line, and even if she falls, the gust that's about to land has been in
+// sight for four turns, unchanged, and has counted down 4, 3, 2, 1.
+pub proof fn gusts_give_four_turns_of_warning(first: Crossing, moves: [Move; 3]) {
+  require first.allows(moves[0])
+
+  spec second = first.after(moves[0])
+
+  require second.allows(moves[1])
+
+  spec third = second.after(moves[1])
+
+  require third.allows(moves[2])
+
+  spec fourth = third.after(moves[2])
+
+  require first.outcome(moves[0]) is not :arrived,
+    second.outcome(moves[1]) is not :arrived,
+    third.outcome(moves[2]) is not :arrived
+
+  claim if fourth.sky.in_sight[0] is some(gust) {
+    first.sky.in_sight[3] == some(gust)
+      and second.sky.in_sight[2] == some(gust)
+      and third.sky.in_sight[1] == some(gust)
+  }
 }

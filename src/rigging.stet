@@ -38,6 +38,11 @@ pub fn Rig.minutes(self) -> Int {
 }
 
 pub fn Rig.string_across(self, gap: Gap) -> Crossing {
+  // She starts at the near end of a still line, so no gust can land in her first four turns.
+  claim result.at == 0 and result.pose == :on_line(:wait) and result.is_calm()
+  claim result.line.cells.size == @length(gap) and result.line.tension == @tension
+  claim result.sky.wind == gap.wind
+
   Crossing.new(@length(gap), @tension, Sky.new(gap.wind, gap.gust_seed))
 }
 

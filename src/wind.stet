@@ -22,9 +22,13 @@ pub const turns_in_sight = 4
 // `in_sight[0]` lands in the next turn, `in_sight[1]` in the one after it, and so on.
 pub type Sky { pub readonly wind: Wind, pub readonly in_sight: List<Gust?>, rng: random.Rng }
   claim @in_sight.size == turns_in_sight
+  // The screen has an arrow for each of these, and for no other.
+  claim every gust in @in_sight {
+    if gust is some(coming) { 1 <= coming.lift.abs() <= 2 }
+  }
 
 pub fn Sky.new(wind: Wind, seed: Int) -> Sky {
-  claim every gust in result.in_sight { gust is none }
+  claim result.wind == wind and every gust in result.in_sight { gust is none }
 
   Sky { wind, in_sight: List.filled(turns_in_sight, none), rng: random.new(seed) }
 }
@@ -34,6 +38,7 @@ pub fn Sky.advance(edit self, line_length: Int, width: Int) {
   require line_length >= 1
 
   claim every turn in 1..turns_in_sight { @in_sight[turn - 1] == (old @in_sight)[turn] }
+  claim @wind == old @wind
 
   var sighted: Gust? = none
   if @rng.below(100) < @wind.gust_percent {
@@ -47,7 +52,7 @@ pub fn Sky.advance(edit self, line_length: Int, width: Int) {
 
 // Lets the gusts in sight blow past.
 pub fn Sky.clear(edit self) {
-  claim every gust in @in_sight { gust is none }
+  claim @wind == old @wind and every gust in @in_sight { gust is none }
 
   @in_sight = List.filled(turns_in_sight, none)
 }
