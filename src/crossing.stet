@@ -76,17 +76,20 @@ pub fn Crossing.target(self, move: Move) -> Size {
 
 // The line as she'll meet it in the next turn.
 pub fn Crossing.next_line(self) -> Line {
-  claim result.cells.size == @line.cells.size and result.tension == @line.tension
-
-  // It holds the ripples that were on the line, the gust that was shown as next, and nothing else.
-  claim every at, cell in result.cells {
-    speed = @line.tension.speed
-    lift = lift_shown(@sky.in_sight[0], at)
-    cell.onward == onward_after(@line.cells, speed, at) + lift
-      and cell.homeward == homeward_after(@line.cells, speed, at) + lift
-  }
+  claim is_a_turn_later(result, @line, @sky.in_sight[0])
 
   a_turn_later(@line, @sky.in_sight[0])
+}
+
+// `later` holds the ripples that were on `line`, the gust that lands, and nothing else.
+spec fn is_a_turn_later(later: Line, line: Line, landing: Gust?) -> Bool {
+  later.cells.size == line.cells.size
+    and later.tension == line.tension
+    and every at, cell in later.cells {
+      lift = lift_shown(landing, at)
+      cell.onward == onward_after(line.cells, line.tension.speed, at) + lift
+        and cell.homeward == homeward_after(line.cells, line.tension.speed, at) + lift
+    }
 }
 
 spec fn lift_shown(gust: Gust?, at: Int) -> Int {
@@ -94,6 +97,8 @@ spec fn lift_shown(gust: Gust?, at: Int) -> Int {
 }
 
 fn a_turn_later(take line: Line, landing: Gust?) -> Line {
+  claim is_a_turn_later(result, old line, landing)
+
   line.travel()
   gust = landing else return line
   spec traveled = line
@@ -112,8 +117,19 @@ fn a_turn_later(take line: Line, landing: Gust?) -> Line {
 
 // The line in each turn that's in sight, if she adds nothing to it and soaks nothing up.
 pub fn Crossing.forecast(self) -> List<Line> {
+  claim result.size == 4 and is_a_turn_later(result[0], @line, @sky.in_sight[0])
+  claim every turn in 1..4 {
+    is_a_turn_later(result[turn], result[turn - 1], @sky.in_sight[turn])
+  }
+
   var lines = List<Line>(), line = @line
-  for gust in @sky.in_sight {
+  for done, gust in @sky.in_sight {
+    invariant lines.size == done and line == if done == 0 { @line } else { lines[done - 1] }
+    invariant if done > 0 { is_a_turn_later(lines[0], @line, @sky.in_sight[0]) }
+    invariant every turn in 1..done {
+      is_a_turn_later(lines[turn], lines[turn - 1], @sky.in_sight[turn])
+    }
+
     line = a_turn_later(line, gust)
     lines.push(line)
   }
@@ -239,4 +255,29 @@ pub proof fn gusts_give_four_turns_of_warning(first: Crossing, moves: [Move; 3])
       and second.sky.in_sight[2] == some(gust)
       and third.sky.in_sight[1] == some(gust)
   }
+}
+
+// **The forecast comes true.** If she rides out a turn with no step or crouch, the line is as its
+// first row said, and each later row moves up one, unchanged.
+pub proof fn forecast_comes_true(before: Crossing, move: Move, was: List<Line>, now: List<Line>) {
+  require move is :wait | :lean_back | :lean_forward
+  require before.allows(move) and before.outcome(move) is :held(_)
+  require was == before.forecast() and now == before.after(move).forecast()
+
+  claim before.after(move).line == was[0]
+  claim now[0] == was[1] and now[1] == was[2] and now[2] == was[3]
+
+  spec after = before.after(move)
+  prove is_a_turn_later(after.line, before.line, before.sky.in_sight[0])
+  one_line_follows(after.line, was[0], before.line, before.sky.in_sight[0])
+  prove every turn in 1..4 { after.sky.in_sight[turn - 1] == before.sky.in_sight[turn] }
+  one_line_follows(now[0], was[1], was[0], before.sky.in_sight[1])
+  one_line_follows(now[1], was[2], was[1], before.sky.in_sight[2])
+  one_line_follows(now[2], was[3], was[2], before.sky.in_sight[3])
+}
+
+proof fn one_line_follows(a: Line, b: Line, line: Line, landing: Gust?) {
+  require is_a_turn_later(a, line, landing), is_a_turn_later(b, line, landing)
+
+  claim a == b
 }
