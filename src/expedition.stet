@@ -31,8 +31,18 @@ pub type Expedition {
   claim every book in @books_found {
     @range.books.has(book) and @books_found.count(each => each == book) == 1
   }
+  // She's only ever on a summit that she has walked to, and holds its book if it has one.
+  claim @visited.has(@spire)
+    and every (from, to) in @lines { @visited.has(from) and @visited.has(to) }
+  claim every book in @books_found { @visited.has(book) }
+  claim every summit in @visited {
+    summit == trailhead or @books_found.has(summit) == @range.books.has(summit)
+  }
 
 pub fn Expedition.new(take range: Range) -> Expedition {
+  claim identical(result.range, old range) and result.spire == trailhead and result.walk is none
+  claim result.daylight == 11 * 60 and result.books_found.is_empty() and result.lines.is_empty()
+
   Expedition {
     range,
     spire: trailhead,
@@ -78,6 +88,13 @@ pub fn Expedition.rig(edit self, to: SpireId, rig: Rig) {
   require @can_set_out(to) and not @has_line(@spire, to)
   require @range.spires[@spire].anchors.has(rig.near) and @range.spires[to].anchors.has(rig.far)
 
+  // It takes its minutes and puts her on the line that was chosen, and changes nothing else.
+  claim @daylight == max(0, old @daylight - rig.minutes())
+  claim @walk is some(walk)
+    and walk.to == to
+    and identical(walk.crossing, rig.string_across(@range.gap(@spire, to)))
+  claim identical(self, Expedition { ..old self, daylight: @daylight, walk: @walk })
+
   @daylight = after_spending(@daylight, rig.minutes())
   @walk = Walk { to, crossing: rig.string_across(@range.gap(@spire, to)) }
 }
@@ -85,6 +102,8 @@ pub fn Expedition.rig(edit self, to: SpireId, rig: Rig) {
 // Rolls along a line that she has already walked.
 pub fn Expedition.ride_pulley(edit self, to: SpireId) {
   require @can_set_out(to) and @has_line(@spire, to)
+
+  claim identical(self, Expedition { ..old self, daylight: max(0, old @daylight - 10), spire: to })
 
   @daylight = after_spending(@daylight, pulley_minutes)
   @spire = to
@@ -94,11 +113,20 @@ pub fn Expedition.ride_pulley(edit self, to: SpireId) {
 pub fn Expedition.retreat(edit self) {
   require not @is_over() and @walk is not none
 
+  claim identical(self, Expedition { ..old self, daylight: max(0, old @daylight - 10), walk: none })
+
   @daylight = after_spending(@daylight, pulley_minutes)
   @walk = none
 }
 
 pub fn Expedition.allows(self, move: Move) -> Bool {
+  // Only the end of the day can keep her from a move that her pose allows, such as the climb back.
+  claim if @walk is some(walk) and @daylight > 0 and @books_found.size < 5 {
+    result == walk.crossing.allows(move)
+  }
+
+  claim if @walk is none or @daylight == 0 { not result }
+
   not @is_over() and @walk is some(walk) and walk.crossing.allows(move)
 }
 
@@ -107,6 +135,27 @@ pub fn Expedition.play(edit self, move: Move) -> Turn {
 
   claim old @walk is some(before) and result.outcome == before.crossing.outcome(move)
   claim @daylight == max(0, old @daylight - if result.outcome is :fell(_) { 45 } else { 1 })
+
+  // The line, the sky and her place and pose are just as the crossing's own turn leaves them.
+  claim if result.outcome is not :arrived {
+    old @walk is some(before)
+      and @walk is some(after)
+      and after.to == before.to
+      and identical(after.crossing, before.crossing.after(move))
+  }
+
+  // Until she arrives, nothing else changes but the daylight and the tallies.
+  claim if result.outcome is not :arrived {
+    identical(self, Expedition {
+      ..old self,
+      walk: @walk,
+      daylight: @daylight,
+      falls: @falls,
+      ripples_canceled: @ripples_canceled,
+    })
+  }
+
+  claim identical(@range, old @range)
 
   // **A fall costs only daylight.** She's still on the same line, and no farther back.
   claim if result.outcome is :fell(_) {
@@ -126,6 +175,13 @@ pub fn Expedition.play(edit self, move: Move) -> Turn {
       and @spire == before.to
       and @books_found.has(@spire) == @range.books.has(@spire)
   }
+
+  // The line stays up behind her, and no book is found but that summit's.
+  claim if result.outcome is :arrived {
+    @walk is none and @lines == old @lines + [(old @spire, @spire)]
+  }
+
+  claim every book in @books_found { book == @spire or (old @books_found).has(book) }
 
   edit walk = @walk else panic("a move is only allowed on a line")
   has_canceled = walk.crossing.cancels(move)
