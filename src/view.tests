@@ -53,7 +53,7 @@ test "the screen shows the ripples, and what each move would come to" {
   var app = on_a_line()
   lines = type_into(edit app, right + " ").lines()
   expect lines[12].trim() == "now → +1       -1"
-  expect lines[22].words().list().join(" ") == "✓ +1 cancels ✓ 0 ✓ 0 ✗ 0 falls ✗ 0 falls"
+  expect words_in(lines[22]) == "✓ +1 cancels ✓ 0 ✓ 0 ✗ 0 falls ✗ 0 falls"
   expect type_into(edit app, right).contains("her step cancels a crest")
 }
 
@@ -91,6 +91,60 @@ test "the line is rigged with the anchors and tension that were chosen" {
   _ = type_into(edit app, "\r")
   line = app.walking().line
   expect line.cells.size == length and line.tension is :slack and app.day.daylight == 660 - minutes
+}
+
+// The words of a row, with one space between them.
+fn words_in(row: Str) -> Text { row.words().list().join(" ") }
+
+test "a plan shows the heights that she then meets, if the air is still" {
+  var app = App.new(1)
+  (near, far, tension) = (each(0..2), each(0..2), each(0..3))
+  choices = [near, far, tension].map(presses => right.repeat(presses)).join(down)
+  rows = type_into(edit app, right + "\r" + choices).lines()
+  expect rows[2].contains("still air")
+
+  _ = type_into(edit app, "\r")
+  var met = List<Text>()
+  loop {
+    app.play(:step)
+    match (app.last_turn else panic("she has just stepped")).outcome {
+      :held(height) => met.push(if height == 0 { "·" } else { "+{height}" })
+      :fell(height) => {
+        met.push("{if height > 0 { "+" } else { "" }}{height}✗")
+        expect rows[13].contains("would throw her at step {met.size}.")
+        break
+      }
+      :arrived => {
+        met.push("✓")
+        expect rows[13].contains("would walk straight across")
+        break
+      }
+    }
+  }
+
+  expect words_in(rows[12]) == met.join(" ")
+}
+
+test "the top row shows the line's speed, and the time that rigging, a turn and a fall took" {
+  var app = App.new(1)
+  (keys, heading) = each(
+    (left, "slack: 1 a turn 09:12 ━━━━━━━━━━─ 9h 48m left"),
+    ("", "firm: 2 a turn 09:30 ━━━━━━━━━━─ 9h 30m left"),
+    (right, "tight: 4 a turn 09:38 ━━━━━━━━━━─ 9h 22m left"),
+  )
+  screen = type_into(edit app, right + "\r" + up + keys + "\r b")
+  expect words_in(screen.lines()[0]) == "To Anvil, {heading} books 0/5"
+}
+
+test "a walked line is crossed by its pulley, with nothing to rig" {
+  var app = on_a_line()
+  while app.screen() is :line { app.play(Player.careful.choose_move(app.walking())) }
+  app.close_book()
+  daylight = app.day.daylight
+  expect type_into(edit app, left).contains("is still up. The pulley takes 10 minutes.")
+
+  _ = type_into(edit app, "\r")
+  expect app.screen() is :map and app.day.spire == 4 and app.day.daylight == daylight - 10
 }
 
 test "Esc leaves a plan, at no cost" {

@@ -2,7 +2,7 @@
 // read each frame as a player would, with no help from the code that drew it.
 import extra/term_ui as ui
 import extra/tui { Frame }
-import ./app { App, app_on }
+import ./app { app_on }
 import ./crossing { Crossing, Move }
 import ./line { Tension }
 import ./view { key_for }
@@ -139,19 +139,18 @@ fn expect_scene(picture: Picture, crossing: Crossing) {
   }
 }
 
-fn App.walking(self) -> Crossing { (@day.walk else panic("she isn't on a line")).crossing }
-
 // Makes a move for each pick, and checks every frame from each key until the picture is at rest.
-// Returns the text of those frames.
-fn watch(take start: Crossing, picks: [u8]) -> List<Text> {
-  var app = app_on(start), session = ui.Session.new((80, 24)), screens = List<Text>()
+// The same moves are made on `crossing`, apart from the game, to say what it should show. Returns
+// the text of those frames.
+fn watch(take crossing: Crossing, picks: [u8]) -> List<Text> {
+  var app = app_on(crossing), session = ui.Session.new((80, 24)), screens = List<Text>()
   for pick in picks {
     loop {
       frame =
         session.render((edit provider) => with ui.View = edit provider { view.show(edit app) })
       if app.screen() is not :line { return screens }
 
-      (picture, crossing) = (Picture.of(frame), app.walking())
+      picture = Picture.of(frame)
       expect_gusts(picture, crossing)
       expect_heights(picture, crossing)
       expect_reach(frame, picture, crossing)
@@ -164,7 +163,9 @@ fn watch(take start: Crossing, picks: [u8]) -> List<Text> {
       })
     }
 
-    session.send_keys(key_for(pick_move(app.walking(), pick)))
+    move = pick_move(crossing, pick)
+    session.send_keys(key_for(move))
+    crossing = crossing.after(move)
   }
 
   screens
