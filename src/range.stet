@@ -21,12 +21,16 @@ pub table Direction | east_by: Int | south_by: Int {
 }
 
 pub fn neighbor(spire: SpireId, direction: Direction) -> SpireId? {
+  claim if result is some(other) { distance(spire, other) == 1 }
+
   column = spire % columns + direction.east_by
   row = spire / columns + direction.south_by
   if 0 <= column < columns and 0 <= row < rows { row * columns + column } else { none }
 }
 
 pub fn neighbors(spire: SpireId) -> List<SpireId> {
+  claim every other in result { distance(spire, other) == 1 }
+
   Direction.all.filter_map(direction => neighbor(spire, direction))
 }
 
@@ -53,6 +57,15 @@ pub type Range {
   pub readonly books: List<SpireId>,
   gaps: Map<(SpireId, SpireId), Gap>,
 }
+  // There are five books, each on a spire of its own, and none where she starts.
+  claim @books.size == 5 and @books.all_distinct(book => book) and not @books.has(trailhead)
+  // She can visit them all in eight crossings.
+  claim distance(trailhead, @books[0])
+      + distance(@books[0], @books[1])
+      + distance(@books[1], @books[2])
+      + distance(@books[2], @books[3])
+      + distance(@books[3], @books[4])
+    <= 8
 
 pub fn Range.new(seed: Int) -> Range {
   var rng = random.new(seed), spires = List<Spire>(), gaps = Map<(SpireId, SpireId), Gap>()
@@ -93,11 +106,22 @@ fn random_gap(edit rng: random.Rng, remoteness: Int) -> Gap {
 
 // A walk from the trailhead that visits no spire twice. It starts again at a dead end.
 fn random_trail(edit rng: random.Rng, crossings: Int) -> List<SpireId> {
+  claim result.size > crossings and is_trail(result)
+
   var trail: List<SpireId> = [trailhead]
   while trail.size <= crossings {
+    invariant is_trail(trail)
+
     unvisited = neighbors(trail[trail.size - 1]).filter(spire => not trail.has(spire))
     if rng.choice(unvisited) is some(next) { trail.push(next) } else { trail.truncate(1) }
   }
 
   trail
+}
+
+spec fn is_trail(spires: [SpireId]) -> Bool {
+  spires.size >= 1
+    and spires[0] == trailhead
+    and spires.all_distinct(spire => spire)
+    and every at in 1..spires.size { distance(spires[at - 1], spires[at]) == 1 }
 }
