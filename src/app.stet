@@ -1,8 +1,9 @@
 // The state of the interface, and what the player can do to it. It knows nothing about drawing.
+import ./course { Course }
 import ./crossing { Crossing, Move, Turn }
 import ./expedition { Expedition }
 import ./plan { Plan }
-import ./range { Direction, Range, SpireId }
+import ./range { Direction, SpireId }
 
 pub type Screen = help | map | rigging | line | book | ending
 
@@ -24,9 +25,15 @@ pub type App {
   pub readonly glide: Glide? = none,
   pub shows_help: Bool = false,
   is_reading: Bool = false,
+  course: ProofOnly<Course>,
 }
+  // The game is only ever played in a range that can be finished.
+  claim identical(@day.range, @course.range)
 
-pub fn App.new(seed: u32) -> App { App { seed, day: Expedition.new(Range.new(Int(seed))) } }
+pub fn App.new(seed: u32) -> App {
+  course = Course.new(seed)
+  App { seed, course: proof_only(course), day: Expedition.new(course.range) }
+}
 
 pub fn App.screen(self) -> Screen {
   if @shows_help { return :help }

@@ -86,7 +86,7 @@ fn wins(player: Player, ranges: Int) -> Int {
   List.filled_by(ranges, seed => player.play_day(seed)).count(day => day.has_every_book())
 }
 
-test "every range can be finished before dark" {
+test "a player who knows the best rigs finishes the first 40 ranges" {
   set_time_limit(120s)
   expect wins(:veteran, 40) == 40
 }

@@ -91,6 +91,12 @@ pub fn Range.gap(self, a: SpireId, b: SpireId) -> Gap {
   @gaps.get((min(a, b), max(a, b))) else panic("all neighbors have a gap")
 }
 
+pub fn Range.in_still_air(self) -> Range {
+  var calm = copy self
+  for _, edit gap in calm.gaps { gap.wind = :still }
+  calm
+}
+
 // Gaps get wider and windier away from the trailhead.
 fn random_gap(edit rng: random.Rng, remoteness: Int) -> Gap {
   winds: [Wind; 3] = match remoteness {

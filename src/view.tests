@@ -1,4 +1,6 @@
 // A Session runs the view with no terminal.
+import ./course { Course }
+import ./line { Tension }
 import ./players { Player, next_spire }
 
 const up = "\x1b[A"
@@ -161,17 +163,21 @@ pub table key_for(move: Move) -> Str {
   :lean_forward => "f"
 }
 
+fn key_toward(from: Int, to: Int) -> Str {
+  match to - from {
+    1 => right
+    -1 => left
+    4 => down
+    else => up
+  }
+}
+
 // Plays a whole day by keys. Returns the screen of each book, and then the last screen.
 fn play_by_keys(edit app: App, player: Player) -> List<Text> {
   var screens = List<Text>()
   while app.screen() is not :ending {
     keys: Text = match app.screen() {
-      :map => match next_spire(app.day) - app.day.spire {
-        1 => right + "\r"
-        -1 => left + "\r"
-        4 => down + "\r"
-        else => up + "\r"
-      }
+      :map => key_toward(app.day.spire, next_spire(app.day)) + "\r"
       :line => key_for(player.choose_move(app.walking()))
       else => "\r"
     }
@@ -194,6 +200,31 @@ test "a day that's played well shows five books and a good ending" {
 
   _ = type_into(edit app, "n")
   expect app.seed == 3 and app.day.range == App.new(3).day.range and app.screen() is :map
+}
+
+// The keys that move a plan's choice from one item of a row to another.
+fn keys_to_choose<T: Equal>(row: [T], from: T, to: T) -> Text {
+  (some(start), some(end)) = (row.find(from), row.find(to)) else panic("both are in the row")
+  right.repeat((end - start).floor_mod(row.size))
+}
+
+test "a range's route can be typed in, and wins" (seed: u32) {
+  set_time_limit(120s)
+  var app = App.new(seed)
+  for leg in Course.new(seed).route {
+    _ = type_into(edit app, key_toward(app.day.spire, leg.to) + "\r")
+    plan = app.plan else continue
+    choices = [
+      keys_to_choose(plan.near_choices, plan.rig.near, leg.rig.near),
+      keys_to_choose(plan.far_choices, plan.rig.far, leg.rig.far),
+      keys_to_choose(Tension.all, plan.rig.tension, leg.rig.tension),
+    ]
+    moves = leg.moves.map(move => key_for(move)).join("")
+    _ = type_into(edit app, choices.join(down) + "\r" + moves)
+    if app.screen() is :book { _ = type_into(edit app, "\r") }
+  }
+
+  expect type_into(edit app, "").contains("Every summit book is found")
 }
 
 test "a day of falls ends at dusk, and can be tried again" {

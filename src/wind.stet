@@ -39,6 +39,7 @@ pub fn Sky.advance(edit self, line_length: Int, width: Int) {
 
   claim every turn in 1..turns_in_sight { @in_sight[turn - 1] == (old @in_sight)[turn] }
   claim @wind == old @wind
+  claim if @wind is :still { @in_sight[turns_in_sight - 1] is none }
 
   var sighted: Gust? = none
   if @rng.below(100) < @wind.gust_percent {
