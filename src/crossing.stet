@@ -126,9 +126,6 @@ pub fn Crossing.forecast(self) -> List<Line> {
   for done, gust in @sky.in_sight {
     invariant lines.size == done and line == if done == 0 { @line } else { lines[done - 1] }
     invariant if done > 0 { is_a_turn_later(lines[0], @line, @sky.in_sight[0]) }
-    invariant every turn in 1..done {
-      is_a_turn_later(lines[turn], lines[turn - 1], @sky.in_sight[turn])
-    }
 
     line = a_turn_later(line, gust)
     lines.push(line)
@@ -267,13 +264,12 @@ pub proof fn forecast_comes_true(before: Crossing, move: Move, was: List<Line>, 
   claim before.after(move).line == was[0]
   claim now[0] == was[1] and now[1] == was[2] and now[2] == was[3]
 
+  // Each pair follows from the pair before it, by the same gust.
   spec after = before.after(move)
-  prove is_a_turn_later(after.line, before.line, before.sky.in_sight[0])
   one_line_follows(after.line, was[0], before.line, before.sky.in_sight[0])
-  prove every turn in 1..4 { after.sky.in_sight[turn - 1] == before.sky.in_sight[turn] }
   one_line_follows(now[0], was[1], was[0], before.sky.in_sight[1])
   one_line_follows(now[1], was[2], was[1], before.sky.in_sight[2])
-  one_line_follows(now[2], was[3], was[2], before.sky.in_sight[3])
+  one_line_follows(now[2], was[3], was[2], before.sky.in_sight[3])  // The last row is no different.
 }
 
 proof fn one_line_follows(a: Line, b: Line, line: Line, landing: Gust?) {

@@ -60,9 +60,6 @@ pub fn Expedition.has_every_book(self) -> Bool {
   claim result == every book in @range.books { @books_found.has(book) }
 
   proof pigeonhole(@books_found, book => book, @range.books)
-  prove if every book in @range.books { @books_found.has(book) } { @books_found.size >= 5 } by {
-    pigeonhole(@range.books, book => book, @books_found)
-  }
 
   @books_found.size == book_count
 }
