@@ -2,6 +2,7 @@
 import ./course { Course }
 import ./line { Tension }
 import ./players { Player, next_spire }
+import ./route
 
 const up = "\x1b[A"
 const down = "\x1b[B"
@@ -9,7 +10,7 @@ const right = "\x1b[C"
 const left = "\x1b[D"
 
 // Returns the text on the screen after these keys are typed.
-fn type_into(edit app: App, keys: Str, size: (Int, Int) = (80, 24)) -> Text {
+pub fn type_into(edit app: App, keys: Str, size: (Int, Int) = (80, 24)) -> Text {
   var session = ui.Session.new(size)
   session.send_keys(keys)
   frame = session.render((edit provider) => with ui.View = edit provider { show(edit app) })
@@ -69,6 +70,21 @@ test "the map names only the spires that she has seen" {
   expect screen.contains("08:00") and screen.contains("11h 00m left")
 }
 
+test "the map gives the width and wind of the gap that she has picked" {
+  set_time_limit(120s)
+  var app = App.new(u32(each(0..3)))
+  for leg in Course.new(app.seed).route {
+    gap = app.day.range.gap(app.day.spire, leg.to)
+    rows = type_into(edit app, key_toward(app.day.spire, leg.to)).lines()
+    if not app.day.has_line(app.day.spire, leg.to) {
+      expect rows[..20].any(row => row.contains(" {gap.width} {gap.wind.name}"))
+      expect rows[20].contains("a gap of {gap.width} cells") and rows[20].contains(gap.wind.name)
+    }
+
+    type_leg(edit app, leg)
+  }
+}
+
 test "an arrow picks a neighbor, if there's one that way" {
   (keys, spire) = each<(Text, Int?)>((up, 0), (right, 5), (down + left, 8), (left + "\r", none))
   var app = App.new(1)
@@ -125,6 +141,10 @@ test "a plan shows the heights that she then meets, if the air is still" {
   }
 
   expect words_in(rows[12]) == met.join(" ")
+
+  // The first is under the second cell, where her first step lands.
+  anchor = rows[8].char_list().find_where(char => char == '●') else panic("no anchor")
+  expect rows[12].char_list().find_where(char => char != ' ') == some(anchor + 5)
 }
 
 test "the top row shows the line's speed, and the time that rigging, a turn and a fall took" {
@@ -208,22 +228,23 @@ fn keys_to_choose<T: Equal>(row: [T], from: T, to: T) -> Text {
   right.repeat((end - start).floor_mod(row.size))
 }
 
+fn type_leg(edit app: App, leg: route.Leg) {
+  _ = type_into(edit app, key_toward(app.day.spire, leg.to) + "\r")
+  plan = app.plan else return
+  choices = [
+    keys_to_choose(plan.near_choices, plan.rig.near, leg.rig.near),
+    keys_to_choose(plan.far_choices, plan.rig.far, leg.rig.far),
+    keys_to_choose(Tension.all, plan.rig.tension, leg.rig.tension),
+  ]
+  moves = leg.moves.map(move => key_for(move)).join("")
+  _ = type_into(edit app, choices.join(down) + "\r" + moves)
+  if app.screen() is :book { _ = type_into(edit app, "\r") }
+}
+
 test "a range's route can be typed in, and wins" (seed: u32) {
   set_time_limit(120s)
   var app = App.new(seed)
-  for leg in Course.new(seed).route {
-    _ = type_into(edit app, key_toward(app.day.spire, leg.to) + "\r")
-    plan = app.plan else continue
-    choices = [
-      keys_to_choose(plan.near_choices, plan.rig.near, leg.rig.near),
-      keys_to_choose(plan.far_choices, plan.rig.far, leg.rig.far),
-      keys_to_choose(Tension.all, plan.rig.tension, leg.rig.tension),
-    ]
-    moves = leg.moves.map(move => key_for(move)).join("")
-    _ = type_into(edit app, choices.join(down) + "\r" + moves)
-    if app.screen() is :book { _ = type_into(edit app, "\r") }
-  }
-
+  for leg in Course.new(seed).route { type_leg(edit app, leg) }
   expect type_into(edit app, "").contains("Every summit book is found")
 }
 

@@ -5,6 +5,7 @@ import extra/tui { Frame }
 import ./app { app_on }
 import ./crossing { Crossing, Move }
 import ./line { Tension }
+import ./stage { Ink }
 import ./view { key_for }
 import ./wind { Gust, Sky }
 
@@ -124,6 +125,14 @@ fn expect_moves(picture: Picture, crossing: Crossing) {
   }
 }
 
+// A player may go by color alone, so a fall is red and nothing else in its row is.
+fn expect_verdict_colors(frame: Frame) {
+  for run in frame.runs()[22] {
+    if run.text.is_blank() { continue }
+    expect (run.style.color == Ink.bad.color) == run.text.contains("✗")
+  }
+}
+
 // Once the picture is at rest, she's in her cell, and the webbing is up at a crest and down at a
 // dip. Those of more than 3 may be cut off, or behind a gust.
 fn expect_scene(picture: Picture, crossing: Crossing) {
@@ -155,6 +164,7 @@ fn watch(take crossing: Crossing, picks: [u8]) -> List<Text> {
       expect_heights(picture, crossing)
       expect_reach(frame, picture, crossing)
       expect_moves(picture, crossing)
+      expect_verdict_colors(frame)
       screens.push(frame.text())
 
       session.advance(session.next_timeout() else {
@@ -194,4 +204,14 @@ test "a long walk in a gale shows all that there is to show, and truly" {
   crossing = Crossing.new(22, each(Tension.all), Sky.new(:gale, 1))
   screens = watch(crossing, List.filled_by(48, turn => u8(turn % 7)))
   for sight in ["↑↑", "↓↓", "⇈⇈", "⇊⇊"] { expect screens.any(screen => screen.contains(sight)) }
+}
+
+test "a fall is blamed on the height that threw her" {
+  (moves, blame) = each<(List<Move>, Text)>(
+    ([:step, :step], "A dip of 1 throws her"),
+    ([:step, :wait, :wait, :lean_back], "A crest of 1 throws her"),
+    ([:lean_forward], "She leans on nothing"),
+  )
+  var app = app_on(Crossing.new(9, :slack, Sky.new(:still, 0)))
+  expect view.type_into(edit app, moves.map(move => key_for(move)).join("")).contains(blame)
 }
