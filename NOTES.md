@@ -7,6 +7,8 @@
   well-timed step, a crouch or a fall takes one off the line.
 - **Which way does she lean?** The line moves only up and down, so she leans along it: forward into
   a crest, and back out of a dip.
+- **Does a range have to be winnable at the first try?** No. Some way of playing it finds every book,
+  but that may take knowing its gusts, which are the same each time that it's played.
 - **How long is a game?** One day in one range. The spec asks for no saving, so nothing is saved.
 
 ## Rules that must always hold
@@ -32,6 +34,8 @@
 - She sees the spires next to any summit that she has stood on, and their books. The map also marks
   the earliest book on the range's trail that she lacks. The trail is at most eight crossings long.
 - Gaps get wider and windier away from the start. Only a gale has gusts of double strength (⇈ ⇊).
+- If the game can't find a way to finish a range in its wind, every gap in that range has still air.
 - The books tell one story, in the order that they're found.
+- After a key, she and the line take 0.2 seconds to catch up. The gusts and numbers change at once.
 - On a terminal under 80 by 24, the game asks for room and no key plays a turn.
 - `q` quits at once, without asking.

@@ -31,23 +31,46 @@ next four turns, gusts included, but not the ripples of steps that she has yet t
 that she could reach are shaded. `x` turns back, `?` shows the instructions and `q` quits.
 
 ## What's proved
+These are about the rules, for any call that returns. None is about the screen or the keys.
 - In a turn, every ripple moves its tension's number of cells, flips at an anchor, and passes through
   others unchanged. The height that she meets is the sum of those ripples and the gust that was next.
 - She falls exactly when that height is outside what her move holds. Any height from -3 to +3 has a
   stance that holds it, and she can take that stance unless she's on the leash.
 - A step that holds adds one dip each way, and a crouch that holds clears her cell. Neither changes
   another cell.
-- While she stays on the line, the gusts in sight come one turn nearer each turn, unchanged, and a
-  new one can only appear four turns away.
-- A fall costs 45 minutes, or the rest of the day. She loses no book and no ground, and the climb
-  back never fails.
-- Walking onto a summit finds its book, and no book counts twice.
+- A gust that lands has been in sight for four turns, unchanged, and has counted down from 4. While
+  she stays on the line, each comes one turn nearer each turn. After a fall, and on a newly rigged
+  line, the sky is empty and the line is still.
+- Each row of the forecast is the one before it a turn later, with that turn's gust. If she waits or
+  leans, and doesn't fall, the first row comes true and the others move up unchanged.
+- A turn of the day leaves the line, the sky and her just as those rules say, and costs a minute.
+- A fall costs 45 minutes instead, or the rest of the day. She loses no book, line or ground. While
+  there's light she can climb back, and the climb never fails.
+- Rigging costs its minutes, and puts her at the start of a line of that rig's length and tension.
+  The pulley and turning back cost 10 minutes each. One only moves her to the other spire, and the
+  other only takes her off the line and leaves nothing up.
+- Walking onto a summit finds its book and no other, and leaves the line up. No book is lost or
+  counts twice, and the day is won exactly when she holds all five.
+- Every range has its five books on five spires, within eight crossings in all.
+
+## What's checked as the game runs
+- **That the range can be finished.** As the game makes a range, a search finds a route, and the
+  game replays it by its own rules to see that it finds every book before dark. It's proved that no
+  range is played without passing that check. If the search finds no route, the range is played in
+  still air, and if even that had none, the game would stop with an error.
+- Overflow, indexes, that neighbors have a gap, and whether a move, a rig or the pulley is allowed.
 
 ## What's only tested
-- That the screen shows the gusts and heights that the rules use, and that the forecast's later rows
-  come true.
-- That a range can be finished. A test player who knows the best rigs finishes 40 ranges in the
-  tests, and finished all of the first 2,000 in one longer run. One who always steps won 16% of those.
-- The making of ranges, the map, rigging, the keys and the terminal.
-
-Overflow, indexes and whether a move is allowed are checked as the game runs.
+- That the search always finds a route in still air. A test tries every width of gap with every
+  choice of anchors, and each takes at most an eighth of the day. In one longer run, none of the
+  first 900,000 ranges needed still air.
+- That the screen tells the truth. Tests type into the real view, and compare the gusts, ripples,
+  forecast and moves in every frame of a walk with the rules. The picture of her and the line trails
+  a key by 0.2 seconds, and is checked once it's at rest.
+- The numbers in the rules' tables: the speeds, the heights that each move holds, and what a rig adds
+  in cells and minutes.
+- The balance. The search knows every gust in advance, so it doesn't show that a range is easy. A
+  test player who plans four turns ahead wins at least 90 of the first 100 ranges, and all of the
+  first 40 if she knows the best rigs. One who always steps wins at most 25 of the 100.
+- The rest of the making of ranges, and that it ends. Also the map, the rehearsal of a rig, which
+  steps count as canceling a ripple, the keys and the terminal.
