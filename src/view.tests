@@ -1,6 +1,6 @@
 // A Session runs the view with no terminal.
 import ./course { Course }
-import ./line { Tension }
+import ./line { Cell, Tension }
 import ./players { Player, next_spire }
 import ./route
 
@@ -58,6 +58,17 @@ test "the screen shows the ripples, and what each move would come to" {
   expect lines[12].trim() == "now → +1       -1"
   expect words_in(lines[22]) == "✓ +1 cancels ✓ 0 ✓ 0 ✗ 0 falls ✗ 0 falls"
   expect type_into(edit app, right).contains("her step cancels a crest")
+}
+
+test "the instructions don't promise a cancel for a +1 that's the sum of two ripples" {
+  var app = App.new(1)
+  tight_line_south = down + "\r" + right + right + down + down + right + "\r"
+  _ = type_into(edit app, tight_line_south + right.repeat(6) + down + up)
+  expect app.walking().next_line().cells[7] == Cell { onward: -1, homeward: 2 }
+
+  expect not type_into(edit app, right).contains("her step cancels")
+  expect app.walking().line.cells[7] == Cell { onward: -2, homeward: 1 }
+  expect type_into(edit app, "?").contains("A step onto a lone crest of +1 cancels it.")
 }
 
 test "the map names only the spires that she has seen" {
