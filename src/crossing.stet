@@ -228,6 +228,25 @@ pub fn Crossing.after(self, move: Move) -> Crossing {
   later
 }
 
+// **A well-timed step cancels a ripple.** `met` is what arrives in the cell where her move ends.
+pub proof fn steps_cancel_crests(before: Crossing, move: Move, met: Cell) {
+  require before.allows(move)
+  require before.next_line().cells.get(before.target(move)) == some(met)
+
+  spec after = before.after(move)
+  spec left = after.line.cells[after.at]
+
+  // A move is said to cancel just when it's a step that holds, and a crest that arrived is gone.
+  claim before.cancels(move)
+    == (after.pose == :on_line(:step)
+      and ((met.onward > 0 and left.onward == 0) or (met.homeward > 0 and left.homeward == 0)))
+
+  // The instructions promise this much. A height of +1 isn't enough, since it may be 2 and -1.
+  claim if move is :step and (met == Cell { onward: 1 } or met == Cell { homeward: 1 }) {
+    before.cancels(move) and left.onward <= 0 and left.homeward <= 0
+  }
+}
+
 // Whatever she does on the line, and even if she falls, the gust that's about to land has been in
 // sight for four turns, unchanged, and has counted down 4, 3, 2, 1.
 pub proof fn gusts_give_four_turns_of_warning(first: Crossing, moves: [Move; 3]) {
