@@ -4,7 +4,7 @@
 - **Does a fast ripple throw her as it passes, or only where it ends the turn?** Only where it ends
   the turn. That keeps every turn a sum that the player can check.
 - **Do ripples fade?** The spec says that they flip, return and add exactly, so they don't. Only a
-  well-timed step, a crouch or a fall takes one off the line.
+  crouch, a fall, or a step or gust that cancels it takes one off the line.
 - **Which way does she lean?** The line moves only up and down, so she leans along it: forward into
   a crest, and back out of a dip.
 - **Does a range have to be winnable at the first try?** No. Some way of playing it finds every book,
@@ -16,7 +16,7 @@
    an anchor flipped and as large as it went.
 2. **Ripples add exactly.** Where they meet, the line's height is their sum, and they pass through
    each other unchanged.
-3. **A step sends a ripple each way,** and a well-timed step cancels the one that arrives.
+3. **A step sends a ripple each way,** and a step that holds cancels an arriving ripple of +1.
 4. **I never fall by luck.** A fall depends only on the line's height under her and her stance, and
    the screen shows me that height before I move.
 5. **No gust comes unseen.** Each is in sight for four turns, and lands when and where it was shown.
@@ -29,6 +29,8 @@
   summit in the last minute still finds its book. The game ends at dusk or with the fifth book.
 - A fall stills the line, and the gusts in sight blow past. If she fell on a step, she hangs from the
   cell that she stepped to. The step off the last cell onto rock is always safe.
+- Canceling goes by the ripples, not by their sum. A step where +1 passes -1 cancels the crest, and a
+  step where +2 passes -1 cancels nothing.
 - A line that she has walked stays up, and a pulley crosses it either way in 10 minutes. Turning back
   also takes 10 minutes, and takes the line down.
 - She sees the spires next to any summit that she has stood on, and their books. The map also marks

@@ -20,7 +20,7 @@ It needs a UTF-8 terminal of at least 80 by 24, and looks best in full color.
 
 | Key | Move | Holds | And |
 |-|-|-|-|
-| → | step | 0 to +1 | sends a dip each way, which cancels an arriving crest |
+| → | step | 0 to +1 | sends a dip each way, which cancels an arriving ripple of +1 |
 | ↑ or Space | wait | -1 to +1 | gets her up from a crouch or the leash |
 | ↓ | crouch | -2 to +2 | soaks up the ripples under her, but she can't step next |
 | b | lean back | -3 to -2 | |
@@ -38,6 +38,8 @@ These are about the rules, for any call that returns. None is about the screen o
   stance that holds it, and she can take that stance unless she's on the leash.
 - A step that holds adds one dip each way, and a crouch that holds clears her cell. Neither changes
   another cell.
+- A step always cancels a lone crest of +1. It counts as canceling exactly when it holds and a crest
+  that arrived is gone.
 - A gust that lands has been in sight for four turns, unchanged, and has counted down from 4. While
   she stays on the line, each comes one turn nearer each turn. After a fall, and on a newly rigged
   line, the sky is empty and the line is still.
@@ -72,5 +74,5 @@ These are about the rules, for any call that returns. None is about the screen o
 - The balance. The search knows every gust in advance, so it doesn't show that a range is easy. A
   test player who plans four turns ahead wins at least 90 of the first 100 ranges, and all of the
   first 40 if she knows the best rigs. One who always steps wins at most 25 of the 100.
-- The rest of the making of ranges, and that it ends. Also the map, the rehearsal of a rig, which
-  steps count as canceling a ripple, the keys and the terminal.
+- The rest of the making of ranges, and that it ends. Also the map, the rehearsal of a rig, the keys
+  and the terminal.

@@ -81,8 +81,8 @@ pub fn draw_help(edit on: Stage) {
     (
       "Timing",
       [
-        "A step onto a crest of +1 cancels it. A crouch soaks up ripples",
-        "under her, but she can't step straight out of one.",
+        "A step onto a lone crest of +1 cancels it. A crouch soaks up",
+        "ripples under her, but she can't step straight out of one.",
       ],
     ),
     (
