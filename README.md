@@ -53,6 +53,9 @@ These are about the rules, for any call that returns. None is about the screen o
   other only takes her off the line and leaves nothing up.
 - Walking onto a summit finds its book and no other, and leaves the line up. No book is lost or
   counts twice, and the day is won exactly when she holds all five.
+- The day ends at dusk or with the fifth book, and no sooner. Until then, she can set out from a
+  summit for any of its neighbors.
+- Each fall and each step that cancels is tallied once.
 - Every range has its five books on five spires, within eight crossings in all.
 
 ## What's checked as the game runs

@@ -1,6 +1,6 @@
 // One day in a range: where she is, what she has found, and the daylight that's left.
 import ./crossing { Crossing, Move, Turn }
-import ./range { Range, SpireId, book_count, distance, trailhead }
+import ./range { Range, SpireId, book_count, distance, neighbors, trailhead }
 import ./rigging { Rig }
 
 // All of these are in minutes, and sunrise is counted from midnight.
@@ -64,7 +64,12 @@ pub fn Expedition.has_every_book(self) -> Bool {
   @books_found.size == book_count
 }
 
-pub fn Expedition.is_over(self) -> Bool { @daylight == 0 or @has_every_book() }
+pub fn Expedition.is_over(self) -> Bool {
+  // The day is never cut short, and doesn't go on once it's won or dark.
+  claim result == (@daylight == 0 or every book in @range.books { @books_found.has(book) })
+
+  @daylight == 0 or @has_every_book()
+}
 
 // From a summit she can see its neighbors.
 pub fn Expedition.has_seen(self, spire: SpireId) -> Bool {
@@ -87,6 +92,9 @@ pub fn Expedition.has_line(self, a: SpireId, b: SpireId) -> Bool {
 }
 
 pub fn Expedition.can_set_out(self, to: SpireId) -> Bool {
+  // She's never stranded on a summit while there's light, and never leaves one in the dark.
+  claim if @walk is none and neighbors(@spire).has(to) { result == not @is_over() }
+
   not @is_over() and @walk is none and distance(@spire, to) == 1
 }
 
@@ -162,6 +170,11 @@ pub fn Expedition.play(edit self, move: Move) -> Turn {
   }
 
   claim identical(@range, old @range)
+
+  // The tallies count each fall and each canceling step once, and nothing else.
+  claim old @walk is some(before) and result.has_canceled == before.crossing.cancels(move)
+  claim @ripples_canceled - old @ripples_canceled == if result.has_canceled { 1 } else { 0 }
+  claim @falls - old @falls == if result.outcome is :fell(_) { 1 } else { 0 }
 
   // **A fall costs only daylight.** She's still on the same line, and no farther back.
   claim if result.outcome is :fell(_) {
