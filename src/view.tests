@@ -96,6 +96,44 @@ test "the map gives the width and wind of the gap that she has picked" {
   }
 }
 
+// What stands on each spire, in the order of their numbers.
+fn marks_on(map: Str) -> List<Text> {
+  List.filled_by(12, spire => {
+    row = map.lines()[2 + spire / 4 * 6].pad_end(80).char_list()
+    "{row[10 + spire % 4 * 20]}"
+  })
+}
+
+test "the map marks her, the books that she knows of or has found, and the next to look for" {
+  set_time_limit(120s)
+  var app = App.new(u32(each(0..3))), stood_on: List<Int> = [4]
+  books = app.day.range.books
+  for leg in Course.new(app.seed).route {
+    next_book = books.first_where(book => not stood_on.has(book)) else break
+    map = type_into(edit app, "")
+    expect map.contains("waits in the cairn on {app.day.range.spires[next_book].name}.")
+    for spire, mark in marks_on(map) {
+      is_in_sight = range.neighbors(spire).any(other => stood_on.has(other))
+      expected = if spire == app.day.spire {
+        "o"
+      } else if not books.has(spire) {
+        " "
+      } else if stood_on.has(spire) {
+        "✓"
+      } else if is_in_sight or spire == next_book {
+        "◆"
+      } else {
+        " "
+      }
+
+      expect mark == expected
+    }
+
+    type_leg(edit app, leg)
+    stood_on.push(leg.to)
+  }
+}
+
 test "an arrow picks a neighbor, if there's one that way" {
   (keys, spire) = each<(Text, Int?)>((up, 0), (right, 5), (down + left, 8), (left + "\r", none))
   var app = App.new(1)
@@ -266,6 +304,19 @@ test "a day of falls ends at dusk, and can be tried again" {
 
   _ = type_into(edit app, "r")
   expect app.seed == 1 and app.day.daylight == 660 and app.day.falls == 0 and app.screen() is :map
+}
+
+test "the ending gives the day's tallies" {
+  // She walks two lines, and then falls off a third until dusk.
+  var app = App.new(2)
+  legs = Course.new(2).route
+  for leg in legs[..2] { type_leg(edit app, leg) }
+  keys = key_toward(app.day.spire, legs[2].to) + "\r\r" + "b ".repeat(20)
+  rows = type_into(edit app, keys).lines()[11..=14].map(row => words_in(row))
+  (canceled, falls) = (app.day.ripples_canceled, app.day.falls)
+  expect 2 < canceled < falls  // No row could pass for another.
+  expect rows
+    == ["Summit books 1", "Lines walked 2", "Ripples canceled {canceled}", "Falls {falls}"]
 }
 
 test "no keys break the game, or turn the clock back" (seed: u32, choices: List<u8>) {
