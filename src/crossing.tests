@@ -89,6 +89,13 @@ test "a gust is in sight for four turns, and lands where it was shown" {
   }
 }
 
+test "a tighter line catches less of each gust" {
+  (tension, width) = each((Tension.slack, 4), (Tension.firm, 3), (Tension.tight, 2))
+  var crossing = Crossing.new(12, tension, Sky.new(:gale, 1))
+  while crossing.sky.in_sight[3] is none { _ = crossing.play(:wait) }
+  expect crossing.sky.in_sight[3]?.width == some(width)
+}
+
 test "the forecast comes true while she keeps still" (
   length: TestLength,
   tension: Tension,

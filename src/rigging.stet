@@ -66,6 +66,15 @@ test "anchors set the line's length, and with its tension the time to rig it" {
   expect line.cells.size == 14 and line.tension is :tight
 }
 
+test "each anchor and tension adds its own cells and minutes, at either end" {
+  gap = Gap { width: 10, wind: :still, gust_seed: 0 }
+  (anchor, cells, minutes) =
+    each((Anchor.horn, 0, 12), (Anchor.crack, 1, 8), (Anchor.bolts, 2, 4), (Anchor.pine, 3, 0))
+  (tension, to_tighten) = each((Tension.slack, 2), (Tension.firm, 20), (Tension.tight, 28))
+  rig = each(Rig { near: anchor, far: :pine, tension }, Rig { near: :pine, far: anchor, tension })
+  expect rig.length(gap) == 10 + cells + 3 and rig.minutes() == minutes + to_tighten
+}
+
 test "a rehearsal ignores the wind, and ends at a fall or on the far spire" (rig: Rig, gap: Gap) {
   turns = rig.rehearse(gap)
   expect turns == rig.rehearse(Gap { ..gap, wind: :still })
