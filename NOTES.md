@@ -9,6 +9,9 @@
   a crest, and back out of a dip.
 - **Does a range have to be winnable at the first try?** No. Some way of playing it finds every book,
   but that may take knowing its gusts, which are the same each time that it's played.
+- **Must there be a way across without a fall?** No. Gusts can pile up past what any stance holds,
+  and some rigs in a gale throw her however she plays. The route that shows that a range can be
+  finished may include falls. The alternative is to calm any range that has no route without one.
 - **How long is a game?** One day in one range. The spec asks for no saving, so nothing is saved.
 
 ## Rules that must always hold

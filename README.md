@@ -35,7 +35,8 @@ These are about the rules, for any call that returns. None is about the screen o
 - In a turn, every ripple moves its tension's number of cells, flips at an anchor, and passes through
   others unchanged. The height that she meets is the sum of those ripples and the gust that was next.
 - She falls exactly when that height is outside what her move holds. Any height from -3 to +3 has a
-  stance that holds it, and she can take that stance unless she's on the leash.
+  stance that holds it, and she can take that stance unless she's on the leash. Nothing holds a
+  greater height, so there can be turns when every move falls.
 - A step that holds adds one dip each way, and a crouch that holds clears her cell. Neither changes
   another cell.
 - A step always cancels a lone crest of +1. It counts as canceling exactly when it holds and a crest
@@ -72,8 +73,9 @@ These are about the rules, for any call that returns. None is about the screen o
 - That the screen tells the truth. Tests type into the real view, and compare the gusts, ripples,
   forecast and moves in every frame of a walk with the rules. The picture of her and the line trails
   a key by 0.2 seconds, and is checked once it's at rest.
-- The numbers in the rules' tables: the speeds, the heights that each move holds, and what a rig adds
-  in cells and minutes.
+- The replay that checks a route, and counting the crossings between two spires.
+- The numbers in the rules' tables: the speeds, the widths of gusts, the heights that each move
+  holds, and what a rig adds in cells and minutes.
 - The balance. The search knows every gust in advance, so it doesn't show that a range is easy. A
   test player who plans four turns ahead wins at least 90 of the first 100 ranges, and all of the
   first 40 if she knows the best rigs. One who always steps wins at most 25 of the 100.
