@@ -1,18 +1,12 @@
 # Notes
 
 ## Open questions about the spec
-- **Does a fast ripple throw her as it passes, or only where it ends the turn?** Only where it ends
-  the turn. That keeps every turn a sum that the player can check.
-- **Do ripples fade?** The spec says that they flip, return and add exactly, so they don't. Only a
-  crouch, a fall, or a step or gust that cancels it takes one off the line.
-- **Which way does she lean?** The line moves only up and down, so she leans along it: forward into
-  a crest, and back out of a dip.
-- **Does a range have to be winnable at the first try?** No. Some way of playing it finds every book,
-  but that may take knowing its gusts, which are the same each time that it's played.
-- **Must there be a way across without a fall?** No. Gusts can pile up past what any stance holds,
-  and some rigs in a gale throw her however she plays. The route that shows that a range can be
-  finished may include falls. The alternative is to calm any range that has no route without one.
-- **How long is a game?** One day in one range. The spec asks for no saving, so nothing is saved.
+- **What if the last try, on quitting, fails too?** The game says "Not saved" and why on standard
+  error, and exits as it otherwise would. The alternative is to exit with 1.
+- **Is Ctrl-C one of the keys that only cancel giving up a day?** No. It gives nothing up, but it
+  still quits, as on every screen. Ctrl-Z still suspends.
+- **Is a file of no bytes an empty logbook?** No, it's damaged. The game never writes one, so it may
+  be all that's left of a good logbook.
 
 ## Rules that must always hold
 1. **Ripples keep time.** Each moves the tension's whole number of cells a turn, and comes back from
@@ -26,10 +20,20 @@
 6. **A fall costs daylight and nothing else.** She keeps her place and her books, and can always
    climb back.
 7. **Every range can be finished.** All of its books can be reached before dark.
+8. **Stopping changes nothing.** However the game stops, even if it's killed, the day goes on exactly
+   as if I'd never left, unless the screen said "Not saved". I can't undo a fall that way.
+9. **Each day is counted once,** and a range's best never gets worse.
+10. **Playing one range never changes another's day or record.**
 
 ## Other rules
+- A ripple counts only where it ends a turn, so a fast one doesn't throw her as it passes.
+- Ripples never fade. Only a crouch, a fall, or a step or gust that cancels it takes one off the line.
+- She leans along the line: forward into a crest, and back out of a dip.
+- A range needn't be winnable at the first try. It may take knowing its gusts, which never change.
+- A fall can be unavoidable. Some rigs in a gale throw her however she plays, and the route that
+  shows that a range can be finished may include falls.
 - The day runs from 08:00 to 19:00. Anything can be begun while there's light, and a step onto a
-  summit in the last minute still finds its book. The game ends at dusk or with the fifth book.
+  summit in the last minute still finds its book. The day ends at dusk or with the fifth book.
 - A fall stills the line, and the gusts in sight blow past. If she fell on a step, she hangs from the
   cell that she stepped to. The step off the last cell onto rock is always safe.
 - Canceling goes by the ripples, not by their sum. A step where +1 passes -1 cancels the crest, and a
@@ -44,3 +48,20 @@
 - After a key, she and the line take 0.2 seconds to catch up. The gusts and numbers change at once.
 - On a terminal under 80 by 24, the game asks for room and no key plays a turn.
 - `q` quits at once, without asking.
+- Each range can have one unfinished day, which begins when she first spends daylight. Every rig,
+  move, pulley ride and turning back is kept before the screen shows its result. A picked spire, an
+  unconfirmed rig and an open page aren't kept.
+- A day is entered the moment that it ends, even with its last book still open. Opening that range
+  again starts a fresh morning.
+- Only spending daylight counts as playing, so opening a range or giving up a day moves no row.
+- The logbook's page opens with its top row chosen, and ↑ and ↓ stop at the ends. `g` does nothing on
+  a row with no unfinished day.
+- `n` counts on from the range that's open, not from the chosen row, and 0 follows 4294967295.
+- The story can be read up to the most books held in any one day, even one that was given up.
+- A missing logbook is made when the game starts, with any folders above it. One that the game may
+  not write counts as one that can't be opened.
+- A logbook that's damaged, can't be opened or is in use is left untouched, and the game exits with 1.
+- After keeping the logbook fails, the game tries again at each thing that would be kept, giving up a
+  day included, and on quitting. A try that works keeps everything.
+- A kept day that the range's rules can't replay is damage. From the logbook's page it's refused,
+  and can be given up.
