@@ -1,6 +1,7 @@
 // The state of the interface, and what the player can do to it. It knows nothing about drawing.
 import ./course { Course }
 import ./crossing { Crossing, Move, Turn }
+import ./diary { Act }
 import ./expedition { Expedition }
 import ./plan { Plan }
 import ./range { Direction, SpireId }
@@ -42,6 +43,9 @@ pub fn App.screen(self) -> Screen {
   if @day.walk is not none { :line } else if @plan is not none { :rigging } else { :map }
 }
 
+// All daylight is spent here.
+fn App.spend(edit self, act: Act) { @last_turn = diary.perform(edit @day, act) }
+
 pub fn App.face(edit self, direction: Direction) {
   if range.neighbor(@day.spire, direction) is some(spire) { @heading = spire }
 }
@@ -50,7 +54,7 @@ pub fn App.set_out(edit self) {
   to = @heading else return
   if not @day.can_set_out(to) { return }
   if @day.has_line(@day.spire, to) {
-    @day.ride_pulley(to)
+    @spend(:ride_pulley(to))
     @heading = none
   } else {
     @plan = Plan.new(@day.range, @day.spire, to)
@@ -59,17 +63,15 @@ pub fn App.set_out(edit self) {
 
 pub fn App.rig_plan(edit self) {
   plan = @plan.take() else return
-
-  // allow(slow-guard): it checks a few short lists, once for each line.
-  @day.rig(plan.to, plan.rig)
-  (@heading, @last_turn, @glide) = (none, none, none)
+  @spend(:rig(plan.to, plan.rig))
+  (@heading, @glide) = (none, none)
 }
 
 pub fn App.play(edit self, move: Move) {
   if not @day.allows(move) { return }
   @glide = @day.walk.map(walk => Glide { from: walk.crossing })
   books_before = @day.books_found.size
-  @last_turn = @day.play(move)
+  @spend(:move(move))
   @is_reading = @day.books_found.size > books_before
 }
 
@@ -87,5 +89,5 @@ pub fn App.replay(edit self) { self = App.new(@seed) }
 pub fn App.next_range(edit self) { self = App.new(@seed +% 1) }
 
 pub fn App.retreat(edit self) {
-  if not @day.is_over() { @day.retreat() }
+  if not @day.is_over() { @spend(:retreat) }
 }
