@@ -101,3 +101,9 @@ test "planning usually wins a new range, and holding the step key seldom does" {
 pub fn day_on(take crossing: Crossing) -> Expedition {
   Expedition { ..Expedition.new(Range.new(1)), walk: Walk { to: 5, crossing } }
 }
+
+// A day in range 1 that stands at this score, whether or not any play could reach it.
+pub fn day_with(books: Size, daylight: Int, falls: Int) -> Expedition {
+  day = Expedition.new(Range.new(1))
+  Expedition { ..day, books_found: day.range.books[..books], daylight, falls }
+}
