@@ -1,8 +1,9 @@
 // The state of the interface, and what the player can do to it. It knows nothing about drawing.
 import ./course { Course }
 import ./crossing { Crossing, Move, Turn }
-import ./diary { Act }
+import ./diary { Act, Replay }
 import ./expedition { Expedition }
+import ./logbook { Logbook, Score }
 import ./plan { Plan }
 import ./range { Direction, SpireId }
 
@@ -19,6 +20,9 @@ pub fn Glide.drift(self) -> F64 { F64(@from.line.tension.speed * @frame) / F64(g
 pub type App {
   pub readonly seed: u32,
   pub readonly day: Expedition,
+  pub readonly logbook: Logbook,
+  // Whether the day has ended as its range's best.
+  pub readonly is_new_best: Bool = false,
   // The neighbor that's picked on the map.
   pub readonly heading: SpireId? = none,
   pub plan: Plan? = none,
@@ -31,9 +35,19 @@ pub type App {
   // The game is only ever played in a range that can be finished.
   claim identical(@day.range, @course.range)
 
-pub fn App.new(seed: u32) -> App {
+// The logbook has an unfinished day that the range's rules don't lead to.
+pub data Unplayable {}
+
+// Takes up the range's unfinished day, or else begins at a fresh morning.
+pub fn App.new(seed: u32, take logbook: Logbook = Logbook.new()) -> App {
   course = Course.new(seed)
-  App { seed, course: proof_only(course), day: Expedition.new(course.range) }
+  row = logbook.row(seed)
+  Replay { day, last_turn } = diary.replay(course.range, row.acts()) else fail Unplayable {}
+  if row.unfinished is some(kept) and (day.is_over() or Score.of(day) != kept.so_far) {
+    fail Unplayable {}
+  }
+
+  App { seed, course: proof_only(course), day, last_turn, logbook }
 }
 
 pub fn App.screen(self) -> Screen {
@@ -43,8 +57,11 @@ pub fn App.screen(self) -> Screen {
   if @day.walk is not none { :line } else if @plan is not none { :rigging } else { :map }
 }
 
-// All daylight is spent here.
-fn App.spend(edit self, act: Act) { @last_turn = diary.perform(edit @day, act) }
+// All daylight is spent here, so the logbook misses none of it.
+fn App.spend(edit self, act: Act) {
+  @last_turn = diary.perform(edit @day, act)
+  @is_new_best = @logbook.record(@seed, act, @day)
+}
 
 pub fn App.face(edit self, direction: Direction) {
   if range.neighbor(@day.spire, direction) is some(spire) { @heading = spire }
@@ -83,10 +100,17 @@ pub fn App.advance_glide(edit self) {
 
 pub fn App.close_book(edit self) { @is_reading = false }
 
-pub fn App.replay(edit self) { self = App.new(@seed) }
+fn App.open_range(edit self, seed: u32) { self = App.new(seed, copy @logbook) }
 
-// Range numbers wrap, so that each one can be given to `--seed`.
-pub fn App.next_range(edit self) { self = App.new(@seed +% 1) }
+fn App.open_morning(edit self, seed: u32) {
+  require @logbook.row(seed).unfinished is none
+
+  @open_range(seed) catch _ { panic("a morning has nothing to replay") }
+}
+
+pub fn App.replay(edit self) { @open_morning(@seed) }
+
+pub fn App.next_range(edit self) { @open_morning(@logbook.next_unplayed(@seed)) }
 
 pub fn App.retreat(edit self) {
   if not @day.is_over() { @spend(:retreat) }

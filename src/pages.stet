@@ -2,6 +2,7 @@
 import ./expedition { Expedition, fall_minutes }
 import ./wind { turns_in_sight }
 import ./header
+import ./logbook { Score }
 import ./range { book_count }
 import ./stage { Ink, Stage }
 
@@ -152,4 +153,18 @@ pub fn draw_ending(edit on: Stage, day: Expedition) {
   for index, (title, count) in tallies {
     on.center(middle, 11 + index, title.pad_end(18) + "{count}".pad_start(4), :text)
   }
+}
+
+// How the day that has just ended stands against the range's others.
+pub fn draw_best(edit on: Stage, best: Score, is_new: Bool) {
+  if is_new {
+    on.center(middle, 17, "A new best", :good, bold: true)
+  } else {
+    on.center(middle, 17, "Her best day here: {describe_score(best)}", :faint)
+  }
+}
+
+pub fn describe_score(score: Score) -> Text {
+  (books, falls) = (score.books.with_noun("book", "books"), score.falls.with_noun("fall", "falls"))
+  "{books}, {header.duration(score.daylight)} left, {falls}"
 }

@@ -131,6 +131,8 @@ fn draw(app: App) -> Stage {
     :ending => {
       header.draw(edit on, day, "Range {app.seed}")
       pages.draw_ending(edit on, day)
+      best = app.logbook.row(app.seed).best else panic("a day is entered as it ends")
+      pages.draw_best(edit on, best, app.is_new_best)
       on.list_keys([("r", "this range again"), ("n", "a new range")])
     }
   }

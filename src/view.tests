@@ -4,10 +4,10 @@ import ./line { Cell, Tension }
 import ./players { Player, next_spire }
 import ./route
 
-const up = "\x1b[A"
-const down = "\x1b[B"
-const right = "\x1b[C"
-const left = "\x1b[D"
+pub const up = "\x1b[A"
+pub const down = "\x1b[B"
+pub const right = "\x1b[C"
+pub const left = "\x1b[D"
 
 // Returns the text on the screen after these keys are typed.
 pub fn type_into(edit app: App, keys: Str, size: (Int, Int) = (80, 24)) -> Text {
@@ -337,4 +337,49 @@ test "? shows the instructions, where no key plays a turn" {
   expect type_into(edit app, "?" + right + "b").contains("H I G H L I N E")
   expect type_into(edit app, "\r").contains("lean forward")
   expect app.walking().at == 0 and app.day.falls == 0
+}
+
+pub const rig_east = right + "\r\r"
+
+// From the start of range 1's line east, these find the book on Anvil in nine turns.
+pub const walk_to_anvil = right.repeat(6) + up + right.repeat(2)
+
+// From Anvil, to and fro.
+pub fn rides(count: Size) -> Text {
+  List.filled_by(count, ride => if ride % 2 == 0 { left + "\r" } else { right + "\r" }).join("")
+}
+
+test "the ending says that a day is a new best, or else gives the best" {
+  set_time_limit(120s)
+  var app = App.new(1)
+  expect type_into(edit app, rig_east + ("b" + up).repeat(14)).contains("A new best")
+  expect app.day.books_found.is_empty() and app.day.falls == 14
+
+  one_book = "r" + rig_east + walk_to_anvil + "\r" + rides(61)
+  expect type_into(edit app, one_book).contains("A new best")
+
+  with_a_fall = "r" + rig_east + "b" + up + walk_to_anvil + "\r" + rides(57)
+  for keys in [with_a_fall, one_book] {
+    screen = type_into(edit app, keys)
+    expect screen.contains("1 book, 0h 00m left, 0 falls") and not screen.contains("A new best")
+  }
+
+  expect app.logbook.row(1).days == 4
+}
+
+test "at each turn of a win, the day that's taken up from the logbook looks just the same" {
+  set_time_limit(120s)
+  var app = App.new(u32(each(1, 2)))
+  for leg in Course.new(app.seed).route {
+    type_leg(edit app, route.Leg { ..leg, moves: [] })
+    for move in leg.moves {
+      while app.glide is not none { app.advance_glide() }
+      expect draw(App.new(app.seed, app.logbook)).frame.text() == draw(app).frame.text()
+      app.play(move)
+    }
+
+    app.close_book()
+  }
+
+  expect app.day.has_every_book() and App.new(app.seed, app.logbook).day.daylight == 660
 }
