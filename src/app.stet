@@ -4,10 +4,11 @@ import ./crossing { Crossing, Move, Turn }
 import ./diary { Act, Replay }
 import ./expedition { Expedition }
 import ./logbook { Logbook, Score }
+import ./logbook_page { Browser, Notice }
 import ./plan { Plan }
 import ./range { Direction, SpireId }
 
-pub type Screen = help | map | rigging | line | book | ending
+pub type Screen = help | logbook | map | rigging | line | book | ending
 
 // After a move, the picture shows the ripples running on from where they were. It's only for
 // show: the turn has been played, and the next key needn't wait for it.
@@ -29,6 +30,8 @@ pub type App {
   pub readonly last_turn: Turn? = none,
   pub readonly glide: Glide? = none,
   pub shows_help: Bool = false,
+  // The logbook's page, while it's open.
+  pub readonly browser: Browser? = none,
   is_reading: Bool = false,
   course: ProofOnly<Course>,
 }
@@ -52,6 +55,7 @@ pub fn App.new(seed: u32, take logbook: Logbook = Logbook.new()) -> App {
 
 pub fn App.screen(self) -> Screen {
   if @shows_help { return :help }
+  if @browser is not none { return :logbook }
   if @is_reading { return :book }
   if @day.is_over() { return :ending }
   if @day.walk is not none { :line } else if @plan is not none { :rigging } else { :map }
@@ -114,4 +118,35 @@ pub fn App.next_range(edit self) { @open_morning(@logbook.next_unplayed(@seed)) 
 
 pub fn App.retreat(edit self) {
   if not @day.is_over() { @spend(:retreat) }
+}
+
+pub fn App.open_logbook(edit self) {
+  @browser = @browser else Browser { was_on_help: @shows_help }
+  @shows_help = false
+}
+
+pub fn App.close_logbook(edit self) {
+  browser = @browser.take() else return
+  @shows_help = browser.was_on_help
+}
+
+pub fn App.choose_row(edit self, down_by: Int) {
+  edit browser = @browser else return
+  if 0 <= browser.chosen + down_by < @logbook.rows.size { browser.chosen += down_by }
+  browser.notice = none
+}
+
+// The range whose row is chosen on the logbook's page.
+fn App.chosen_range(self) -> u32? {
+  browser = try @browser
+  if @logbook.rows.is_empty() { none } else { @logbook.range_at(browser.chosen) }
+}
+
+fn App.show_notice(edit self, notice: Notice?) {
+  if edit @browser is some(browser) { browser.notice = notice }
+}
+
+pub fn App.open_chosen(edit self) {
+  seed = @chosen_range() else return
+  @open_range(seed) catch _ { @show_notice(:unplayable) }
 }

@@ -68,11 +68,15 @@ pub fn Stage.center(edit self, middle: Int, row: Int, text: Str, ink: Ink, bold:
 
 // Lists keys and what they do along the bottom row, and then those that work on every screen.
 pub fn Stage.list_keys(edit self, keys: [(Str, Str)]) {
+  @write_keys(rows - 1, keys + [("l", "logbook"), ("?", "help"), ("q", "quit")])
+}
+
+pub fn Stage.write_keys(edit self, row: Int, keys: [(Str, Str)]) {
   var column = 1
-  for (key, action) in keys + [("?", "help"), ("q", "quit")] {
-    @write(column, rows - 1, key, :gold)
+  for (key, action) in keys {
+    @write(column, row, key, :gold)
     column += key.char_count() + 1
-    @write(column, rows - 1, action, :faint)
-    column += action.char_count() + 3
+    @write(column, row, action, :faint)
+    column += action.char_count() + 2
   }
 }

@@ -6,6 +6,7 @@ import ./chart
 import ./crossing { Move }
 import ./expedition { pulley_minutes }
 import ./header
+import ./logbook_page
 import ./pages
 import ./plan_page
 import ./range { Direction }
@@ -60,8 +61,16 @@ fn pressed<T: Copy>(keys: [(Key, T)]) -> T? {
 
 fn handle_keys(edit app: App) {
   if ui.is_pressed(:char('?')) { app.shows_help = not app.shows_help }
+  if ui.is_pressed(:char('l')) { app.open_logbook() }
   match app.screen() {
     :help => if ui.is_pressed(:enter) or ui.is_pressed(:escape) { app.shows_help = false }
+    :logbook => {
+      if ui.is_pressed(:up) { app.choose_row(-1) }
+      if ui.is_pressed(:down) { app.choose_row(1) }
+      if ui.is_pressed(:enter) { app.open_chosen() }
+      if ui.is_pressed(:char('n')) { app.next_range() }
+      if ui.is_pressed(:escape) { app.close_logbook() }
+    }
     :map => {
       if pressed(direction_keys) is some(direction) { app.face(direction) }
       if ui.is_pressed(:enter) { app.set_out() }
@@ -95,6 +104,10 @@ fn draw(app: App) -> Stage {
     :help => {
       pages.draw_help(edit on)
       on.list_keys([("Enter", "play")])
+    }
+    :logbook => {
+      browser = app.browser else panic("this screen only shows with the logbook open")
+      logbook_page.draw(edit on, app.logbook, browser)
     }
     :map => {
       header.draw(edit on, day, "Range {app.seed}, on {here}")

@@ -161,7 +161,7 @@ test "the line is rigged with the anchors and tension that were chosen" {
 }
 
 // The words of a row, with one space between them.
-fn words_in(row: Str) -> Text { row.words().list().join(" ") }
+pub fn words_in(row: Str) -> Text { row.words().list().join(" ") }
 
 test "a plan shows the heights that she then meets, if the air is still" {
   var app = App.new(1)
@@ -324,11 +324,11 @@ test "no keys break the game, or turn the clock back" (seed: u32, choices: List<
   var app = App.new(seed), session = ui.Session.new((80, 24))
   _ = session.render((edit provider) => with ui.View = edit provider { show(edit app) })
   for choice in choices.first_items(60) {
-    (daylight, was_over) = (app.day.daylight, app.day.is_over())
+    (seed_before, daylight, was_over) = (app.seed, app.day.daylight, app.day.is_over())
     events = session.active_events()
     session.send_event(events[choice % events.size])
     _ = session.render((edit provider) => with ui.View = edit provider { show(edit app) })
-    expect was_over or app.day.daylight <= daylight
+    expect was_over or app.seed != seed_before or app.day.daylight <= daylight
   }
 }
 

@@ -1,0 +1,92 @@
+// These tests type into the real view.
+import ./app { App }
+import ./logbook { play }
+import ./view { down, right, rig_east, type_into, up, walk_to_anvil, words_in }
+
+const escape = "\x1b"
+
+// The rows of the list that are on the screen, with one space between their words.
+pub fn listed(screen: Str) -> List<Text> {
+  screen.lines()[3..19].filter(row => row.contains("Range")).map(row => words_in(row))
+}
+
+fn top_row(screen: Str) -> Text { words_in(screen.lines()[0]) }
+
+test "the logbook lists ranges last played first, and opens one where its day stood" {
+  var app = App.new(1)
+  expect top_row(type_into(edit app, rig_east + "ln")).starts_with("Range 2, on")
+  expect app.day.daylight == 660
+  expect listed(type_into(edit app, "l")) == ["› Range 1 0 days no best 08:44, 0 books"]
+
+  _ = type_into(edit app, escape)
+  rows = listed(type_into(edit app, rig_east + "l"))
+  expect rows
+    == ["› Range 2 0 days no best 08:36, 0 books", "Range 1 0 days no best 08:44, 0 books"]
+
+  expect top_row(type_into(edit app, down + "\r")).starts_with("To Anvil, firm: 2 a turn 08:44")
+  expect app.day.walk?.crossing.at == some(0)
+  expect listed(type_into(edit app, "l")) == rows
+  expect top_row(type_into(edit app, "n")).starts_with("Range 3, on")
+  expect app.logbook.last_unfinished() == 2
+}
+
+test "l opens the logbook from any screen, and Esc goes back to it with nothing changed" {
+  night = rig_east + "b ".repeat(14)
+  keys = each("?", right, right + "\r" + right, rig_east, rig_east + walk_to_anvil, night)
+  var app = App.new(1)
+  _ = type_into(edit app, keys)
+  while app.glide is not none { app.advance_glide() }
+  (before, rows) = (type_into(edit app, ""), copy app.logbook.rows)
+  expect before.contains("l logbook")
+
+  expect top_row(type_into(edit app, "l" + up + right + down + "bfxrl")).starts_with("Logbook")
+  expect type_into(edit app, "?").contains("H I G H L I N E")
+  expect top_row(type_into(edit app, each("?", "l", "\r"))).starts_with("Logbook")
+  expect type_into(edit app, escape) == before and app.logbook.rows == rows
+}
+
+test "an empty logbook has no row to open" {
+  var app = App.new(1)
+  expect type_into(edit app, "?l" + down + up + "\r").contains("It's empty")
+  expect top_row(type_into(edit app, "n")).starts_with("Range 2, on")
+}
+
+test "n skips the ranges that have rows, at the ending too, and a finished range opens at dawn" {
+  var app = App.new(2)
+  _ = type_into(edit app, rig_east)
+  app = App.new(1, app.logbook)
+  _ = type_into(edit app, rig_east + "b ".repeat(14) + each("n", "ln"))
+  expect app.seed == 3
+
+  expect listed(type_into(edit app, "l"))[0]
+    == "› Range 1 1 day 0 books, 0h 00m left, 14 falls none"
+  _ = type_into(edit app, "\r")
+  expect app.seed == 1 and app.day.daylight == 660 and app.screen() is :map
+}
+
+test "a long list scrolls to both ends, and its widest rows fit" {
+  set_time_limit(120s)
+  var kept = Logbook.new()
+  for back in reverse 0..40 {
+    _ = play(edit kept, u32(4294967295 - back), 5, 600, 14)
+    _ = play(edit kept, u32(4294967295 - back), 4, 1)
+  }
+
+  var app = App.new(1, kept), chosen = 0
+  _ = type_into(edit app, "l")
+  for key in List.filled(42, down) + List.filled(42, up) {
+    chosen = (chosen + if key == down { 1 } else { -1 }).clamp(0, 39)
+    rows = listed(type_into(edit app, key))
+    expect rows.size == 16
+    expect rows.filter(row => row.starts_with("›"))
+      == ["› Range {4294967295 - chosen} 1 day 5 books, 10h 00m left, 14 falls 18:59, 4 books"]
+  }
+}
+
+test "a day that can't be replayed isn't opened" {
+  var kept = Logbook.new()
+  _ = play(edit kept, 2, 0, 600)
+  var app = App.new(1, kept)
+  expect type_into(edit app, "l\r").contains("That day is damaged") and app.seed == 1
+  expect not type_into(edit app, down).contains("damaged")
+}
