@@ -8,7 +8,7 @@ import ./logbook_page { Browser, Notice }
 import ./plan { Plan }
 import ./range { Direction, SpireId }
 
-pub type Screen = help | logbook | map | rigging | line | book | ending
+pub type Screen = help | logbook | question | map | rigging | line | book | ending
 
 // After a move, the picture shows the ripples running on from where they were. It's only for
 // show: the turn has been played, and the next key needn't wait for it.
@@ -55,7 +55,10 @@ pub fn App.new(seed: u32, take logbook: Logbook = Logbook.new()) -> App {
 
 pub fn App.screen(self) -> Screen {
   if @shows_help { return :help }
-  if @browser is not none { return :logbook }
+  if @browser is some(browser) {
+    return if browser.notice is some(:question) { :question } else { :logbook }
+  }
+
   if @is_reading { return :book }
   if @day.is_over() { return :ending }
   if @day.walk is not none { :line } else if @plan is not none { :rigging } else { :map }
@@ -149,4 +152,23 @@ fn App.show_notice(edit self, notice: Notice?) {
 pub fn App.open_chosen(edit self) {
   seed = @chosen_range() else return
   @open_range(seed) catch _ { @show_notice(:unplayable) }
+}
+
+pub fn App.ask_to_give_up(edit self) {
+  seed = @chosen_range() else return
+  if @logbook.row(seed).unfinished is not none { @show_notice(:question) }
+}
+
+pub fn App.cancel_question(edit self) { @show_notice(none) }
+
+pub fn App.give_up_chosen(edit self) {
+  seed = @chosen_range() else return
+  @logbook.give_up(seed)
+  @show_notice(none)
+  if seed != @seed { return }
+
+  // The page stays open, with a fresh morning behind it.
+  browser = @browser.take()
+  @replay()
+  @browser = browser
 }

@@ -5,7 +5,7 @@ import ./pages
 import ./stage { Ink, Stage }
 
 // What the page says below its list.
-pub type Notice = unplayable
+pub type Notice = question | unplayable
 
 // The open page. `chosen` is a place in the list, counted from the top.
 pub data Browser { chosen: Size = 0, notice: Notice? = none, was_on_help: Bool }
@@ -17,8 +17,7 @@ const cell_columns = [3, 20, 32, 65]
 
 pub fn draw(edit on: Stage, logbook: Logbook, browser: Browser) {
   on.write(1, 0, "Logbook", :text, bold: true)
-  on.write_keys(stage.rows - 2, [("↑↓", "choose"), ("Enter", "open"), ("n", "a new range")])
-  on.write_keys(stage.rows - 1, [("Esc", "back"), ("?", "help"), ("q", "quit")])
+  list_keys(edit on, browser)
   count = logbook.rows.size
   if count == 0 {
     on.center(
@@ -48,8 +47,30 @@ pub fn draw(edit on: Stage, logbook: Logbook, browser: Browser) {
   }
 
   if browser.notice is some(notice) {
-    on.center(stage.columns / 2, notice_row, describe(notice), :gold, bold: true)
+    on.center(
+      stage.columns / 2,
+      notice_row,
+      describe(notice, logbook.range_at(browser.chosen)),
+      :gold,
+      bold: true,
+    )
   }
+}
+
+fn list_keys(edit on: Stage, browser: Browser) {
+  (upper, lower) = (stage.rows - 2, stage.rows - 1)
+  if browser.notice is some(:question) {
+    on.write_keys(lower, [("y", "give it up"), ("q", "quit"), ("any other key", "keep it")])
+    return
+  }
+
+  on.write_keys(upper, [
+    ("↑↓", "choose"),
+    ("Enter", "open"),
+    ("g", "give up"),
+    ("n", "a new range"),
+  ])
+  on.write_keys(lower, [("Esc", "back"), ("?", "help"), ("q", "quit")])
 }
 
 fn cells_of(seed: u32, row: Row) -> [Text; 4] {
@@ -67,8 +88,9 @@ fn write_cells(edit on: Stage, row: Int, cells: [Text; 4], ink: Ink) {
   for index, cell in cells { on.write(cell_columns[index], row, cell, ink) }
 }
 
-fn describe(notice: Notice) -> Text {
+fn describe(notice: Notice, seed: u32) -> Text {
   match notice {
+    :question => "Give up the unfinished day in range {seed}?"
     :unplayable => "That day is damaged, and can't be taken up."
   }
 }

@@ -1,4 +1,5 @@
 // These tests type into the real view.
+import extra/term_ui as ui
 import ./app { App }
 import ./logbook { play }
 import ./view { down, right, rig_east, type_into, up, walk_to_anvil, words_in }
@@ -83,10 +84,54 @@ test "a long list scrolls to both ends, and its widest rows fit" {
   }
 }
 
-test "a day that can't be replayed isn't opened" {
+test "a day that can't be replayed isn't opened, and can be given up" {
   var kept = Logbook.new()
   _ = play(edit kept, 2, 0, 600)
   var app = App.new(1, kept)
   expect type_into(edit app, "l\r").contains("That day is damaged") and app.seed == 1
   expect not type_into(edit app, down).contains("damaged")
+
+  _ = type_into(edit app, "gy\r")
+  expect app.seed == 2 and app.day.daylight == 660
+}
+
+// Range 1, with the book on Anvil found and the logbook open.
+fn after_one_book() -> App {
+  var app = App.new(1)
+  _ = type_into(edit app, rig_east + walk_to_anvil + "\rl")
+  app
+}
+
+test "g asks first, and any key but y only cancels" {
+  var app = after_one_book()
+  before = type_into(edit app, "")
+  expect type_into(edit app, "g").contains("Give up the unfinished day in range 1?")
+
+  key = each("x", "Y", "g", "n", "l", "?", "1", " ", "\r", "\t", "\x19", escape, down)
+  expect type_into(edit app, key) == before
+  expect type_into(edit app, "y") == before and app.day.books_found.size == 1
+}
+
+test "q quits at the question, and gives nothing up" {
+  var app = after_one_book(), session = ui.Session.new((80, 24))
+  session.send_keys("gq")
+  _ = session.render((edit provider) => with ui.View = edit provider { view.show(edit app) })
+  expect session.has_quit() and app.logbook.row(1).days == 0
+}
+
+test "a day that's given up is counted once, and leaves its range at a fresh morning" {
+  var app = after_one_book()
+  expect listed(type_into(edit app, "gy")) == ["› Range 1 1 day no best none"]
+  expect not type_into(edit app, "g").contains("Give up the")
+  expect listed(type_into(edit app, "y")) == ["› Range 1 1 day no best none"]
+
+  var fresh = App.new(1)
+  expect type_into(edit app, escape) == type_into(edit fresh, "")
+}
+
+test "giving up another range's day leaves the present day, and the order of the rows" {
+  var app = after_one_book()
+  rows = listed(type_into(edit app, "n" + rig_east + "l" + down + "gy"))
+  expect rows == ["Range 2 0 days no best 08:36, 0 books", "› Range 1 1 day no best none"]
+  expect top_row(type_into(edit app, escape)).contains("08:36") and app.screen() is :line
 }

@@ -60,8 +60,11 @@ fn pressed<T: Copy>(keys: [(Key, T)]) -> T? {
 }
 
 fn handle_keys(edit app: App) {
-  if ui.is_pressed(:char('?')) { app.shows_help = not app.shows_help }
-  if ui.is_pressed(:char('l')) { app.open_logbook() }
+  if app.screen() is not :question {
+    if ui.is_pressed(:char('?')) { app.shows_help = not app.shows_help }
+    if ui.is_pressed(:char('l')) { app.open_logbook() }
+  }
+
   match app.screen() {
     :help => if ui.is_pressed(:enter) or ui.is_pressed(:escape) { app.shows_help = false }
     :logbook => {
@@ -69,7 +72,17 @@ fn handle_keys(edit app: App) {
       if ui.is_pressed(:down) { app.choose_row(1) }
       if ui.is_pressed(:enter) { app.open_chosen() }
       if ui.is_pressed(:char('n')) { app.next_range() }
+      if ui.is_pressed(:char('g')) { app.ask_to_give_up() }
       if ui.is_pressed(:escape) { app.close_logbook() }
+    }
+    :question => {
+      if ui.is_pressed(:char('y')) { app.give_up_chosen() }
+      ui.on_event(event => {
+        app.cancel_question()
+
+        // The keys that quit or suspend the game go on to do that.
+        event is not :key(:char('q'), :plain) | :key(:char('c' | 'z'), :ctrl)
+      })
     }
     :map => {
       if pressed(direction_keys) is some(direction) { app.face(direction) }
@@ -105,7 +118,7 @@ fn draw(app: App) -> Stage {
       pages.draw_help(edit on)
       on.list_keys([("Enter", "play")])
     }
-    :logbook => {
+    :logbook | :question => {
       browser = app.browser else panic("this screen only shows with the logbook open")
       logbook_page.draw(edit on, app.logbook, browser)
     }

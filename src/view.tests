@@ -325,10 +325,11 @@ test "no keys break the game, or turn the clock back" (seed: u32, choices: List<
   _ = session.render((edit provider) => with ui.View = edit provider { show(edit app) })
   for choice in choices.first_items(60) {
     (seed_before, daylight, was_over) = (app.seed, app.day.daylight, app.day.is_over())
+    was_asked = app.screen() is :question
     events = session.active_events()
     session.send_event(events[choice % events.size])
     _ = session.render((edit provider) => with ui.View = edit provider { show(edit app) })
-    expect was_over or app.seed != seed_before or app.day.daylight <= daylight
+    expect was_over or was_asked or app.seed != seed_before or app.day.daylight <= daylight
   }
 }
 
