@@ -8,7 +8,7 @@ import ./logbook_page { Browser, Notice }
 import ./plan { Plan }
 import ./range { Direction, SpireId }
 
-pub type Screen = help | logbook | question | map | rigging | line | book | ending
+pub type Screen = help | logbook | question | story | map | rigging | line | book | ending
 
 // After a move, the picture shows the ripples running on from where they were. It's only for
 // show: the turn has been played, and the next key needn't wait for it.
@@ -56,6 +56,7 @@ pub fn App.new(seed: u32, take logbook: Logbook = Logbook.new()) -> App {
 pub fn App.screen(self) -> Screen {
   if @shows_help { return :help }
   if @browser is some(browser) {
+    if browser.part is not none { return :story }
     return if browser.notice is some(:question) { :question } else { :logbook }
   }
 
@@ -126,6 +127,7 @@ pub fn App.retreat(edit self) {
 pub fn App.open_logbook(edit self) {
   @browser = @browser else Browser { was_on_help: @shows_help }
   @shows_help = false
+  @close_story()
 }
 
 pub fn App.close_logbook(edit self) {
@@ -171,4 +173,17 @@ pub fn App.give_up_chosen(edit self) {
   browser = @browser.take()
   @replay()
   @browser = browser
+}
+
+pub fn App.read_story(edit self, part: Int) {
+  edit browser = @browser else return
+  if part <= @logbook.most_books {
+    (browser.part, browser.notice) = (part, none)
+  } else {
+    (browser.part, browser.notice) = (none, :not_found(part))
+  }
+}
+
+pub fn App.close_story(edit self) {
+  if edit @browser is some(browser) { browser.part = none }
 }

@@ -5,10 +5,17 @@ import ./pages
 import ./stage { Ink, Stage }
 
 // What the page says below its list.
-pub type Notice = question | unplayable
+pub type Notice = question | unplayable | not_found(part: Int)
 
-// The open page. `chosen` is a place in the list, counted from the top.
-pub data Browser { chosen: Size = 0, notice: Notice? = none, was_on_help: Bool }
+// The open page.
+pub data Browser {
+  // A place in the list, counted from the top.
+  chosen: Size = 0,
+  notice: Notice? = none,
+  // The part of the story that shows in place of the list.
+  part: Int? = none,
+  was_on_help: Bool,
+}
 
 const heading_row = 2
 const rows_in_sight = 16
@@ -70,7 +77,7 @@ fn list_keys(edit on: Stage, browser: Browser) {
     ("g", "give up"),
     ("n", "a new range"),
   ])
-  on.write_keys(lower, [("Esc", "back"), ("?", "help"), ("q", "quit")])
+  on.write_keys(lower, [("1-5", "read the story"), ("Esc", "back"), ("?", "help"), ("q", "quit")])
 }
 
 fn cells_of(seed: u32, row: Row) -> [Text; 4] {
@@ -91,6 +98,8 @@ fn write_cells(edit on: Stage, row: Int, cells: [Text; 4], ink: Ink) {
 fn describe(notice: Notice, seed: u32) -> Text {
   match notice {
     :question => "Give up the unfinished day in range {seed}?"
+    :not_found(part) =>
+      "To read part {part}, she has to find {part.with_noun("book", "books")} in one day."
     :unplayable => "That day is damaged, and can't be taken up."
   }
 }

@@ -48,7 +48,7 @@ test "l opens the logbook from any screen, and Esc goes back to it with nothing 
 
 test "an empty logbook has no row to open" {
   var app = App.new(1)
-  expect type_into(edit app, "?l" + down + up + "\r").contains("It's empty")
+  expect type_into(edit app, "?l" + down + up + "\rgy1").contains("It's empty")
   expect top_row(type_into(edit app, "n")).starts_with("Range 2, on")
 }
 
@@ -134,4 +134,26 @@ test "giving up another range's day leaves the present day, and the order of the
   rows = listed(type_into(edit app, "n" + rig_east + "l" + down + "gy"))
   expect rows == ["Range 2 0 days no best 08:36, 0 books", "› Range 1 1 day no best none"]
   expect top_row(type_into(edit app, escape)).contains("08:36") and app.screen() is :line
+}
+
+test "a part that she has found can be read again, with no margin note, even after giving up" {
+  var app = after_one_book()
+  list = type_into(edit app, each("", "gy"))
+  entry = type_into(edit app, "1")
+  expect entry.contains("9 August 1931") and entry.contains("Up by the north crack")
+  expect not entry.contains("margin")
+  expect type_into(edit app, each(escape, "\r", "l")) == list
+
+  refusal = type_into(edit app, each("2", "12"))
+  expect refusal.contains("has to find 2 books") and not refusal.contains("Ilse")
+}
+
+test "the story can be read as far as the most books of one day, and not of all days together" {
+  var kept = Logbook.new()
+  most = each(0..=5)
+  for seed in [2, 3] { _ = play(edit kept, u32(seed), most, 0) }
+  var app = App.new(1, kept)
+  for index, year in ["1931", "1934", "1938", "1947", "1962"] {
+    expect type_into(edit app, "l{index + 1}").contains(year) == (index < most)
+  }
 }

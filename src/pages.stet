@@ -108,15 +108,20 @@ pub fn draw_help(edit on: Stage) {
   }
 }
 
-// The book that she has just found.
-pub fn draw_book(edit on: Stage, day: Expedition) {
-  entry = entries[day.books_found.size - 1]
-  on.center(middle, 3, "Under the cairn is a rusted tin, and in the tin is a book.", :faint)
+// One part of the story, counted from 1.
+pub fn draw_entry(edit on: Stage, part: Int, title: Str) {
+  entry = entries[part - 1]
   for row in 5..=16 { on.fill(6, row, 68, Ink.paper.color) }
-  on.center(middle, 6, "Summit book of {day.range.spires[day.spire].name}", :pencil, bold: true)
+  on.center(middle, 6, title, :pencil, bold: true)
   on.center(middle, 7, "─".repeat(62), :sunlit_rock)
   for index, line in entry.lines { on.write(10, 9 + index, line, :pencil) }
   on.write(70 - entry.signature.char_count(), 13, entry.signature, :pencil)
+}
+
+// The book that she has just found.
+pub fn draw_book(edit on: Stage, day: Expedition) {
+  on.center(middle, 3, "Under the cairn is a rusted tin, and in the tin is a book.", :faint)
+  draw_entry(edit on, day.books_found.size, "Summit book of {day.range.spires[day.spire].name}")
 
   if day.lead() is some(book) {
     on.write(

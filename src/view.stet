@@ -9,7 +9,7 @@ import ./header
 import ./logbook_page
 import ./pages
 import ./plan_page
-import ./range { Direction }
+import ./range { Direction, book_count }
 import ./readout
 import ./scene
 import ./stage { Stage }
@@ -51,6 +51,14 @@ const direction_keys: List<(Key, Direction)> = [
   (:left, :west),
 ]
 
+const part_keys: List<(Key, Int)> = [
+  (:char('1'), 1),
+  (:char('2'), 2),
+  (:char('3'), 3),
+  (:char('4'), 4),
+  (:char('5'), 5),
+]
+
 fn pressed<T: Copy>(keys: [(Key, T)]) -> T? {
   for (key, meaning) in keys {
     if ui.is_pressed(key) { return meaning }
@@ -73,7 +81,12 @@ fn handle_keys(edit app: App) {
       if ui.is_pressed(:enter) { app.open_chosen() }
       if ui.is_pressed(:char('n')) { app.next_range() }
       if ui.is_pressed(:char('g')) { app.ask_to_give_up() }
+      if pressed(part_keys) is some(part) { app.read_story(part) }
       if ui.is_pressed(:escape) { app.close_logbook() }
+    }
+    :story => {
+      if pressed(part_keys) is some(part) { app.read_story(part) }
+      if ui.is_pressed(:enter) or ui.is_pressed(:escape) { app.close_story() }
     }
     :question => {
       if ui.is_pressed(:char('y')) { app.give_up_chosen() }
@@ -121,6 +134,12 @@ fn draw(app: App) -> Stage {
     :logbook | :question => {
       browser = app.browser else panic("this screen only shows with the logbook open")
       logbook_page.draw(edit on, app.logbook, browser)
+    }
+    :story => {
+      part = app.browser?.part else panic("this screen only shows with a part to read")
+      on.write(1, 0, "Logbook", :text, bold: true)
+      pages.draw_entry(edit on, part, "The story, part {part} of {book_count}")
+      on.list_keys([("1-5", "another part"), ("Esc", "back")])
     }
     :map => {
       header.draw(edit on, day, "Range {app.seed}, on {here}")
