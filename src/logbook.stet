@@ -1,4 +1,5 @@
 // What outlasts a game: each range's count of days, its best day and its unfinished day.
+import bytes { Bytes }
 import ./diary { Act }
 import ./expedition { Expedition, day_length }
 import ./range { book_count }
@@ -29,6 +30,8 @@ pub type Logbook {
   // The most that she has held in any one day, finished or not.
   pub readonly most_books: Books,
 }
+
+pub Logbook is Bytes { is_saved = true }
 
 pub fn Logbook.new() -> Logbook { Logbook { rows: Map(), most_books: 0 } }
 

@@ -1,0 +1,108 @@
+// The file that holds a logbook, which one game has to itself for as long as it runs.
+import bytes
+import crc
+import io
+import system { Disk, Overwrite }
+import unix { FileControl }
+import ./logbook { Logbook }
+
+// The file has this line, a checksum of the rest, and then the logbook.
+const first_line = "highline logbook\n"
+
+fn encode(logbook: Logbook) -> List<u8> {
+  body = bytes.encode(logbook)
+  concat([first_line, crc.crc32(0, body).le_bytes(), body])
+}
+
+fn decode(contents: [u8]) -> Logbook? {
+  rest = try contents.strip_prefix(first_line)
+  checksum = try rest.le32(0)
+  if checksum == crc.crc32(0, rest[4..]) { bytes.try_decode<Logbook>(rest[4..]) } else { none }
+}
+
+pub type Refusal = damaged | in_use | cant_open(io.Error)
+
+// The lock is on the file itself, so it keeps out a game that names it by another path, and the
+// system drops it when this game is killed.
+pub type LogbookFile { path: Path, locked: io.File }
+
+// A missing logbook is made, so that there's a file to lock.
+pub fn open(path: Path) -> (LogbookFile, Logbook) fails Refusal {
+  (file, contents) = {
+    target = link_target(path)
+    locked = lock_existing(target) else publish(target, encode(Logbook.new()), :nothing)
+    contents = locked.read_all()
+    (LogbookFile { path: target, locked }, contents)
+  } catch e {
+    fail if e.reason is :busy | :exists { Refusal.in_use } else { Refusal.cant_open(e) }
+  }
+
+  (file, decode(contents) else fail Refusal.damaged)
+}
+
+// Replaces the whole file. After a kill or a power cut, it has the old logbook or the new one.
+pub fn LogbookFile.save(edit self, logbook: Logbook) fails io.Error {
+  // If someone has put another file here, it's replaced only if it's a copy that no game is using.
+  other = if is_named(@locked, @path) { none } else { lock_existing(@path) }
+  if other is some(found) and found.read_all() != @locked.read_all() { fail found.error(:changed) }
+
+  @locked = publish(@path, encode(logbook), :writable)
+  io.sync_parent(@path)
+}
+
+// A save replaces the file that a link leads to, and not the link. The limits still apply to it.
+fn link_target(path: Path) -> Path {
+  match Disk.save_target(path) {
+    :same => path
+    :other(target) => system.any_path(target)
+  }
+}
+
+fn is_named(file: io.File, path: Path) -> Bool {
+  io.stat(path) is some(named) and named.is_same_file(file.stat())
+}
+
+// Fails with `busy` if another game has the file.
+fn lock_existing(path: Path) -> io.File? {
+  found = try io.stat(path)
+  if found.kind is not :file {
+    fail io.error(path, if found.kind is :folder { :is_folder } else { :not_file })
+  }
+
+  file = io.open_to_write(path, create: false)
+  file.lock(0s)
+
+  // A game that has just saved has let go of this file, and holds the one that took its name.
+  if not is_named(file, path) { fail file.error(:busy) }
+  file
+}
+
+// Saves as `io.save` does, but locks the new file before it takes the name, and returns it. With
+// `io.save`, another game could get in between the save and the lock.
+fn publish(path: Path, contents: [u8], overwrite: Overwrite) -> io.File {
+  name = path.name() else fail io.error(path, :is_folder)
+  folder = match Disk.open_to_change(:path(path)) {
+    :ok(handle) => handle
+    :failed(reason) => fail io.error(path, reason)
+  }
+
+  draft = match Disk.draft(folder, name.bytes, overwrite, none) {
+    :ok(handle) => io.File.of(handle, path.display())
+    :failed(reason) => fail io.error(path, reason)
+  }
+
+  {
+    draft.lock(0s)
+    draft.add(contents)
+    draft.sync()
+    published = Disk.publish(draft.handle, even_if_canceled: true, stays_open: true)
+
+    // A failing disk may report an error, and have given it the name all the same.
+    if published is :failed(reason) and not is_named(draft, path) { fail draft.error(reason) }
+  } catch e {
+    _ = Disk.unlink(draft.handle)
+    fail e
+  }
+
+  draft
+}

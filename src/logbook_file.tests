@@ -1,0 +1,94 @@
+import system { FakeDisk }
+import ./logbook { play }
+
+with Fs, Disk, FileInfo, FileControl = FakeDisk.new()
+
+// Every other day is over.
+fn with_days(count: Int) -> Logbook {
+  var logbook = Logbook.new()
+  for seed in 0..count { _ = play(edit logbook, u32(seed), 2, seed % 2 * 100, 3) }
+  logbook
+}
+
+fn save_days(count: Int) {
+  var (file, _) = open("log")
+  file.save(with_days(count))
+}
+
+fn reopened() -> Logbook { open("log").1 }
+
+test "a missing logbook is empty, and what's saved is read back in order" {
+  expect reopened() == Logbook.new()
+  save_days(3)
+  expect reopened() == with_days(3) and reopened().rows.keys() == [0, 1, 2]
+  expect Fs.files.keys() == ["log"]
+}
+
+test "a logbook that's cut short, added to or changed in any byte is damaged" {
+  good = encode(with_days(3))
+  expect decode(good) == with_days(3) and decode(good + [0]) is none
+  for at in 0..good.size {
+    var changed = copy good
+    changed[at] ^= 1
+    expect decode(good[..at]) is none and decode(changed) is none
+  }
+}
+
+test "a damaged logbook is refused, and left as it was" {
+  good = encode(with_days(3))
+  contents = each<List<u8>>("hello".bytes, good[..good.size / 2], [])
+  Fs.files["log"] = contents
+  expect open("log") fails Refusal.damaged
+  expect Fs.files["log"] == contents
+}
+
+test "a folder can't be opened as a logbook" {
+  io.make_folders("log")
+  expect open("log") fails Refusal.cant_open(_)
+}
+
+test "a logbook is in use from when it's opened, through good and failed saves, until it's dropped" {
+  var (file, _) = open("log")
+  expect open("log") fails Refusal.in_use
+  file.save(with_days(1))
+  expect open("log") fails Refusal.in_use
+
+  Fs.free_bytes = 0
+  expect file.save(with_days(2)) fails io.Error { reason: :full, .. }
+  expect open("log") fails Refusal.in_use
+  expect Fs.files.keys() == ["log"]
+
+  _ = take file
+  expect reopened() == with_days(1)
+}
+
+test "a save puts back a logbook that was removed, but spares one that another game has made since" {
+  var (file, _) = open("log")
+  io.remove("log")
+  file.save(with_days(1))
+  io.save("log", io.read("log"))
+  file.save(with_days(2))
+  expect decode(io.read("log")) == with_days(2)
+
+  io.remove("log")
+  var (second, _) = open("log")
+  second.save(with_days(3))
+  expect file.save(with_days(4)) fails io.Error { reason: :busy, .. }
+  _ = take second
+  expect file.save(with_days(4)) fails io.Error { reason: :changed, .. }
+  expect reopened() == with_days(3)
+}
+
+test "a power cut leaves the old logbook or the new, and the new once a save has returned" {
+  save_days(1)
+  Disk.power_loss_after = each(0..10)
+  is_saved = {
+    save_days(2)
+    true
+  } catch _ {
+    false
+  }
+
+  Disk.restart(each(0..10))
+  expect reopened() == with_days(2) or (not is_saved and reopened() == with_days(1))
+}
