@@ -18,10 +18,14 @@ const glide_frames = 8
 
 pub fn Glide.drift(self) -> F64 { F64(@from.line.tension.speed * @frame) / F64(glide_frames) }
 
+// Whether the logbook's file has all that the logbook does. A change makes a save due.
+pub type Saving = done | due | failed
+
 pub type App {
   pub readonly seed: u32,
   pub readonly day: Expedition,
   pub readonly logbook: Logbook,
+  pub saving: Saving = :done,
   // Whether the day has ended as its range's best.
   pub readonly is_new_best: Bool = false,
   // The neighbor that's picked on the map.
@@ -69,6 +73,7 @@ pub fn App.screen(self) -> Screen {
 fn App.spend(edit self, act: Act) {
   @last_turn = diary.perform(edit @day, act)
   @is_new_best = @logbook.record(@seed, act, @day)
+  @saving = :due
 }
 
 pub fn App.face(edit self, direction: Direction) {
@@ -108,7 +113,9 @@ pub fn App.advance_glide(edit self) {
 
 pub fn App.close_book(edit self) { @is_reading = false }
 
-fn App.open_range(edit self, seed: u32) { self = App.new(seed, copy @logbook) }
+fn App.open_range(edit self, seed: u32) {
+  self = App { ..App.new(seed, copy @logbook), saving: @saving }
+}
 
 fn App.open_morning(edit self, seed: u32) {
   require @logbook.row(seed).unfinished is none
@@ -166,6 +173,7 @@ pub fn App.cancel_question(edit self) { @show_notice(none) }
 pub fn App.give_up_chosen(edit self) {
   seed = @chosen_range() else return
   @logbook.give_up(seed)
+  @saving = :due
   @show_notice(none)
   if seed != @seed { return }
 

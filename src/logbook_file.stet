@@ -26,8 +26,14 @@ pub type Refusal = damaged | in_use | cant_open(io.Error)
 // system drops it when this game is killed.
 pub type LogbookFile { path: Path, locked: io.File }
 
-// A missing logbook is made, so that there's a file to lock.
-pub fn open(path: Path) -> (LogbookFile, Logbook) fails Refusal {
+// A missing logbook is made, along with the folder that it's in, so that there's a file to lock.
+pub fn open(folder: Path, path: Path) -> (LogbookFile, Logbook) fails Refusal {
+  {
+    if not io.exists(path) { io.make_folders(folder) }
+  } catch e {
+    fail Refusal.cant_open(e)
+  }
+
   (file, contents) = {
     target = link_target(path)
     locked = lock_existing(target) else publish(target, encode(Logbook.new()), :nothing)
@@ -50,7 +56,8 @@ pub fn LogbookFile.save(edit self, logbook: Logbook) fails io.Error {
   io.sync_parent(@path)
 }
 
-// A save replaces the file that a link leads to, and not the link. The limits still apply to it.
+// A save replaces the file that a link leads to, and not the link. `stet check` warns that it
+// can't trace this path. The limits still judge it as the game runs, by where it leads.
 fn link_target(path: Path) -> Path {
   match Disk.save_target(path) {
     :same => path
@@ -98,7 +105,9 @@ fn publish(path: Path, contents: [u8], overwrite: Overwrite) -> io.File {
     published = Disk.publish(draft.handle, even_if_canceled: true, stays_open: true)
 
     // A failing disk may report an error, and have given it the name all the same.
-    if published is :failed(reason) and not is_named(draft, path) { fail draft.error(reason) }
+    if published is not :done and not is_named(draft, path) {
+      fail draft.error(if published is :failed(reason) { reason } else { :other })
+    }
   } catch e {
     _ = Disk.unlink(draft.handle)
     fail e

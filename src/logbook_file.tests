@@ -11,11 +11,11 @@ fn with_days(count: Int) -> Logbook {
 }
 
 fn save_days(count: Int) {
-  var (file, _) = open("log")
+  var (file, _) = open(".", "log")
   file.save(with_days(count))
 }
 
-fn reopened() -> Logbook { open("log").1 }
+fn reopened() -> Logbook { open(".", "log").1 }
 
 test "a missing logbook is empty, and what's saved is read back in order" {
   expect reopened() == Logbook.new()
@@ -38,24 +38,24 @@ test "a damaged logbook is refused, and left as it was" {
   good = encode(with_days(3))
   contents = each<List<u8>>("hello".bytes, good[..good.size / 2], [])
   Fs.files["log"] = contents
-  expect open("log") fails Refusal.damaged
+  expect open(".", "log") fails Refusal.damaged
   expect Fs.files["log"] == contents
 }
 
 test "a folder can't be opened as a logbook" {
   io.make_folders("log")
-  expect open("log") fails Refusal.cant_open(_)
+  expect open(".", "log") fails Refusal.cant_open(_)
 }
 
 test "a logbook is in use from when it's opened, through good and failed saves, until it's dropped" {
-  var (file, _) = open("log")
-  expect open("log") fails Refusal.in_use
+  var (file, _) = open(".", "log")
+  expect open(".", "log") fails Refusal.in_use
   file.save(with_days(1))
-  expect open("log") fails Refusal.in_use
+  expect open(".", "log") fails Refusal.in_use
 
   Fs.free_bytes = 0
   expect file.save(with_days(2)) fails io.Error { reason: :full, .. }
-  expect open("log") fails Refusal.in_use
+  expect open(".", "log") fails Refusal.in_use
   expect Fs.files.keys() == ["log"]
 
   _ = take file
@@ -63,7 +63,7 @@ test "a logbook is in use from when it's opened, through good and failed saves, 
 }
 
 test "a save puts back a logbook that was removed, but spares one that another game has made since" {
-  var (file, _) = open("log")
+  var (file, _) = open(".", "log")
   io.remove("log")
   file.save(with_days(1))
   io.save("log", io.read("log"))
@@ -71,7 +71,7 @@ test "a save puts back a logbook that was removed, but spares one that another g
   expect decode(io.read("log")) == with_days(2)
 
   io.remove("log")
-  var (second, _) = open("log")
+  var (second, _) = open(".", "log")
   second.save(with_days(3))
   expect file.save(with_days(4)) fails io.Error { reason: :busy, .. }
   _ = take second

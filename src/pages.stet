@@ -55,8 +55,8 @@ const entries: [Entry; book_count] = [
 const middle = stage.columns / 2
 
 pub fn draw_help(edit on: Stage) {
-  on.center(middle, 1, "W A V E S   I N   T H E   H I G H L I N E", :gold, bold: true)
-  on.center(middle, 2, "●⠤⠤⠤⠤⠔⠊⠑⠢⠤⠤⠤⠢⢄⡠⠔⠤⠤⠤⠤⠤⠤⠔⠊⠑⠢⠤⠤⠤⠢⢄⡠⠔⠤⠤⠤⠤●", :webbing)
+  on.center(middle, 0, "W A V E S   I N   T H E   H I G H L I N E", :gold, bold: true)
+  on.center(middle, 1, "●⠤⠤⠤⠤⠔⠊⠑⠢⠤⠤⠤⠢⢄⡠⠔⠤⠤⠤⠤⠤⠤⠔⠊⠑⠢⠤⠤⠤⠢⢄⡠⠔⠤⠤⠤⠤●", :webbing)
   topics: List<(Text, List<Text>)> = [
     (
       "Explore",
@@ -100,9 +100,10 @@ pub fn draw_help(edit on: Stage) {
         "apart from what she has yet to add. A turn takes a minute.",
       ],
     ),
+    ("Logbook", ["It keeps each day as she goes, and her best. Press l to open it."]),
   ]
   for index, (title, lines) in topics {
-    row = 4 + 3 * index
+    row = 3 + 3 * index
     on.write(4, row, title, :gold)
     for below, line in lines { on.write(14, row + below, line, :text) }
   }

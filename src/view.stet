@@ -16,11 +16,14 @@ import ./stage { Stage }
 
 const frame_time = 25ms
 
+const not_saved = "Not saved"
+
 // This runs again after every key or timer, so it changes the state only inside a handler.
 pub fn show(edit app: App) {
   ui.with_size((columns, rows) => {
     // No key plays a turn while the player can't see the line.
     if columns < stage.columns or rows < stage.rows {
+      if app.saving is :failed { ui.text(not_saved) }
       ui.text("Make the terminal at least {stage.columns} by {stage.rows}, or press q to quit.")
       return
     }
@@ -180,6 +183,10 @@ fn draw(app: App) -> Stage {
       pages.draw_best(edit on, best, app.is_new_best)
       on.list_keys([("r", "this range again"), ("n", "a new range")])
     }
+  }
+
+  if app.saving is :failed {
+    on.write(stage.columns - 1 - not_saved.size, stage.rows - 1, not_saved, :bad, bold: true)
   }
 
   on

@@ -277,17 +277,29 @@ fn keys_to_choose<T: Equal>(row: [T], from: T, to: T) -> Text {
   right.repeat((end - start).floor_mod(row.size))
 }
 
-fn type_leg(edit app: App, leg: route.Leg) {
-  _ = type_into(edit app, key_toward(app.day.spire, leg.to) + "\r")
-  plan = app.plan else return
+// Returns the keys that it typed.
+fn type_leg(edit app: App, leg: route.Leg) -> ignorable Text {
+  set_out = key_toward(app.day.spire, leg.to) + "\r"
+  _ = type_into(edit app, set_out)
+  plan = app.plan else return set_out
   choices = [
     keys_to_choose(plan.near_choices, plan.rig.near, leg.rig.near),
     keys_to_choose(plan.far_choices, plan.rig.far, leg.rig.far),
     keys_to_choose(Tension.all, plan.rig.tension, leg.rig.tension),
   ]
   moves = leg.moves.map(move => key_for(move)).join("")
-  _ = type_into(edit app, choices.join(down) + "\r" + moves)
-  if app.screen() is :book { _ = type_into(edit app, "\r") }
+  cross = choices.join(down) + "\r" + moves
+  _ = type_into(edit app, cross)
+  close = if app.screen() is :book { "\r" } else { "" }
+  _ = type_into(edit app, close)
+  set_out + cross + close
+}
+
+// These leave the fifth book open.
+pub fn keys_to_win(seed: u32) -> Text {
+  var app = App.new(seed), keys = ""
+  for leg in Course.new(seed).route { keys.add(type_leg(edit app, leg)) }
+  keys.trim_suffix("\r")
 }
 
 test "a range's route can be typed in, and wins" (seed: u32) {
@@ -383,4 +395,29 @@ test "at each turn of a win, the day that's taken up from the logbook looks just
   }
 
   expect app.day.has_every_book() and App.new(app.seed, app.logbook).day.daylight == 660
+}
+
+test "a win with more daylight left is a new best, even with more falls" {
+  set_time_limit(120s)
+  var app = App.new(1)
+  dawdle = (rig_east + "x").repeat(2)
+  expect type_into(edit app, dawdle + keys_to_win(1) + "\r").contains("A new best")
+  earlier = copy app.day
+
+  expect type_into(edit app, "r" + rig_east + "bx" + keys_to_win(1) + "\r").contains("A new best")
+  expect earlier.has_every_book() and app.day.has_every_book()
+  expect app.day.daylight > earlier.daylight and app.day.falls > earlier.falls
+}
+
+test "every screen says Not saved after a failure, and hides nothing for it" {
+  found = rig_east + walk_to_anvil
+  night = rig_east + "b ".repeat(14)
+  keys = each("?", "", right + "\r", rig_east, found, night, "l", found + "lg", found + "l1")
+  var app = App.new(1)
+  before = type_into(edit app, keys)
+  app.saving = :failed
+  expect not before.contains("Not saved")
+  expect type_into(edit app, "").replace(" Not saved", "").trim_end() == before.trim_end()
+  expect type_into(edit app, "").contains("Not saved")
+  expect type_into(edit app, "", (40, 10)).contains("Not saved")
 }

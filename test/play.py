@@ -14,7 +14,8 @@ RIGHT = "\x1b[C"
 keyboard, terminal = pty.openpty()
 fcntl.ioctl(terminal, termios.TIOCSWINSZ, struct.pack("4H", 24, 80, 0, 0))
 settings = termios.tcgetattr(terminal)
-game = subprocess.Popen([os.environ["PROGRAM"], "--seed", "1"], stdin=terminal, stdout=terminal)
+command = [os.environ["PROGRAM"], "--seed", "1", "--no-logbook"]
+game = subprocess.Popen(command, stdin=terminal, stdout=terminal)
 
 
 def type_until(keys, expected):

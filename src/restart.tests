@@ -1,0 +1,236 @@
+// These tests run the real main on a simulated machine, and stop it and start it again.
+import extra/tui
+import server/scenarios {
+  HostProcess, becomes_true, read_file_bytes, run_command, set_disk_fault, start_command, wait,
+  write_file,
+}
+import ./logbook_page { listed }
+import ./main
+import ./view { down, keys_to_win, right, rig_east, up, words_in }
+
+fn on_a_machine(scene: fn()) {
+  scenarios.run(main.main, autostart: false, settings: ["HOME=home"], scene)
+}
+
+fn screen(game: HostProcess) -> Text {
+  var pane = tui.Pane.new(80, 24, 0)
+  _ = pane.push(game.terminal_output().bytes)
+  pane.frame(0).text()
+}
+
+// Returns the screen once it's at rest.
+fn press(game: HostProcess, keys: Str) -> Text {
+  game.type_text(keys)
+  wait(1s)
+  screen(game)
+}
+
+fn start(arguments: Str = "") -> HostProcess {
+  game = start_command(arguments, has_terminal: true)
+  wait(1s)
+  game
+}
+
+// Range 1 with an empty logbook, and the instructions closed.
+fn first_game(arguments: Str = "") -> HostProcess {
+  game = start("--seed 1 {arguments}".trim())
+  expect screen(game).contains("H I G H L I N E") and screen(game).contains("Logbook")
+  _ = press(game, "\r")
+  game
+}
+
+fn quit(game: HostProcess) {
+  game.type_text("q")
+  expect game.wait_for_exit(1s) == 0
+}
+
+fn kill(game: HostProcess) {
+  game.signal(:kill)
+  _ = game.wait_for_exit(1s)
+}
+
+test "a day goes on after q, and a kill doesn't undo a fall" with scenarios {
+  on_a_machine(() => {
+    first = first_game()
+    before = press(first, rig_east + right.repeat(3))
+    quit(first)
+
+    second = start()
+    expect screen(second) == before
+    expect before.contains("To Anvil") and before.contains("08:47")
+    expect words_in(before.lines()[14]) == "next · · · · +1 -1 -1 -1"
+    expect before.contains("✓ +1 cancels")
+
+    second.type_text("b")
+    expect becomes_true(1s, () => screen(second).contains("09:32"))
+    kill(second)
+    hanging = screen(start())
+    expect hanging.contains("09:32") and hanging.contains("climb back")
+  })
+}
+
+test "after Ctrl-C, the gusts come just as in a game that never stopped" with scenarios {
+  on_a_machine(() => {
+    (stopped, unbroken) = (first_game(), first_game("--no-logbook"))
+    for game in [stopped, unbroken] { _ = press(game, up + "\r\r" + up.repeat(3)) }
+    stopped.type_text("\x03")
+    expect stopped.wait_for_exit(1s) == 130
+
+    resumed = start("--seed 1")
+    at_first = screen(resumed)
+    expect at_first == screen(unbroken) and at_first.contains("08:47")
+    expect gust_in(at_first, 3, "↑") and gust_in(at_first, 4, "↓")
+
+    later = press(resumed, up + up)
+    expect later == press(unbroken, up + up) and later.contains("08:49")
+    expect gust_in(later, 2, "↓") and gust_in(later, 4, "↓")
+
+    thrown = press(resumed, up)
+    expect thrown == press(unbroken, up) and thrown.contains("09:34")
+    expect thrown.contains("A crest of 2 throws her")
+  })
+}
+
+fn gust_in(shown: Str, turns: Int, arrow: Str) -> Bool {
+  row = shown.lines()[5 - turns]
+  row.contains(arrow) and row.contains("{turns}")
+}
+
+test "with no seed, it opens the unfinished day that was last played, not the last opened"
+    with scenarios {
+  on_a_machine(() => {
+    first = first_game()
+    expect press(first, rig_east + "ln" + rig_east + "l" + down + "\rln").contains("Range 3, on")
+    quit(first)
+
+    second = start()
+    expect screen(second).contains("08:36")
+    expect listed(press(second, "l"))[0].starts_with("› Range 2 ")
+    _ = press(second, "gy")
+    kill(second)
+    expect screen(start()).contains("08:44")
+  })
+}
+
+test "a win is entered while its last book is still open, and only once" with scenarios {
+  set_time_limit(120s)
+  on_a_machine(() => {
+    first = first_game()
+    first.type_text(keys_to_win(1))
+
+    // That's over a hundred saves, and simulated syncs take time too.
+    expect becomes_true(10s, () => screen(first).contains("sign below"))
+    quit(first)
+
+    second = start()
+    expect screen(second).contains("11h 00m left")
+    rows = listed(press(second, "l"))
+    expect rows.size == 1 and rows[0].starts_with("› Range 1 1 day 5 books, ")
+    expect rows[0].ends_with(" none")
+    for index, year in ["1931", "1934", "1938", "1947", "1962"] {
+      expect press(second, "{index + 1}").contains(year)
+    }
+
+    kill(second)
+    expect listed(press(start(), "l")) == rows
+  })
+}
+
+const at_home = "home/.local/share/highline/logbook"
+
+test "the logbook is under the player's home, or where --logbook says, or nowhere" with scenarios {
+  on_a_machine(() => {
+    (arguments, kept_at) =
+      each(("", at_home), ("--logbook a/b/log", "a/b/log"), ("--no-logbook", ""))
+    game = first_game(arguments)
+    expect not press(game, rig_east).contains("Not saved")
+    quit(game)
+    for path in [at_home, "a/b/log"] {
+      expect (read_file_bytes(path) is not none) == (path == kept_at)
+    }
+
+    expect screen(start(arguments)).contains("08:44") == (kept_at != "")
+  })
+}
+
+// Runs a game that doesn't get to start, and returns what it said.
+fn refusal(arguments: Str, exit_code: Int = 1) -> Text {
+  result = run_command(arguments)
+  expect result.exit_code == exit_code and result.stdout == ""
+  result.stderr
+}
+
+test "--logbook with --no-logbook is a usage error" with scenarios {
+  on_a_machine(() => {
+    expect refusal("--logbook log --no-logbook", exit_code: 2).contains("not both")
+    expect read_file_bytes("log") is none
+  })
+}
+
+test "a logbook that's damaged or can't be opened is refused, and left as it was" with scenarios {
+  on_a_machine(() => {
+    game = first_game("--logbook log")
+    _ = press(game, rig_east)
+    quit(game)
+    good = read_file_bytes("log") else panic("it was saved")
+    for contents in [copy "hello".bytes, copy good[..good.size / 2]] {
+      write_file("log", contents)
+      expect refusal("--logbook log").contains("damaged")
+      expect refusal("--logbook log/inside").contains("can't be opened")
+      expect read_file_bytes("log") == some(contents)
+    }
+  })
+}
+
+test "a second game is refused while the first plays on, until that's killed" with scenarios {
+  on_a_machine(() => {
+    first = first_game()
+    for keys in ["", rig_east] {
+      _ = press(first, keys)
+      before = read_file_bytes(at_home)
+      expect refusal("").contains("in use") and read_file_bytes(at_home) == before
+    }
+
+    quit(first_game("--no-logbook"))
+    expect press(first, right).contains("08:45")
+    kill(first)
+    expect screen(start()).contains("08:45")
+  })
+}
+
+test "play goes on with Not saved, until a later try keeps everything" with scenarios {
+  on_a_machine(() => {
+    game = first_game()
+    _ = press(game, rig_east)
+    set_disk_fault(each(:full, :error))
+    game.type_text(right)
+    expect becomes_true(1s, () => screen(game).contains("08:45"))
+    expect screen(game).contains("Not saved")
+
+    set_disk_fault(:ok)
+    expect press(game, "ln").contains("Not saved")
+    saved = press(game, "l\r" + right)
+    expect saved.contains("08:46") and not saved.contains("Not saved")
+    kill(game)
+    expect screen(start()) == saved
+  })
+}
+
+test "it tries again on quitting, and says so if that fails too" with scenarios {
+  on_a_machine(() => {
+    game = first_game()
+    _ = press(game, rig_east)
+    set_disk_fault(:full)
+    expect press(game, right).contains("Not saved")
+
+    has_room = each(true, false)
+    if has_room { set_disk_fault(:ok) }
+    way_out = each("q", "\x03", "hang up")
+    if way_out == "hang up" { game.signal(:hup) } else { game.type_text(way_out) }
+    _ = game.wait_for_exit(1s)
+    expect game.terminal_output().contains("highline: Not saved") == not has_room
+
+    set_disk_fault(:ok)
+    expect screen(start()).contains(if has_room { "08:45" } else { "08:44" })
+  })
+}
