@@ -1,8 +1,9 @@
 // These tests run the real main on a simulated machine, and stop it and start it again.
+import codec
 import extra/tui
 import server/scenarios {
-  HostProcess, becomes_true, read_file_bytes, run_command, set_disk_fault, start_command, wait,
-  write_file,
+  HostProcess, becomes_true, power_loss, read_file_bytes, run_command, set_disk_fault,
+  start_command, wait, write_file,
 }
 import ./logbook_page { listed }
 import ./main
@@ -232,5 +233,53 @@ test "it tries again on quitting, and says so if that fails too" with scenarios 
 
     set_disk_fault(:ok)
     expect screen(start()).contains(if has_room { "08:45" } else { "08:44" })
+  })
+}
+
+test "whatever fails as she plays, the day is kept at least as far as the screen said"
+    with scenarios {
+  set_time_limit(120s)
+  on_a_machine(() => {
+    // This leaves her three turns from dusk.
+    game = first_game()
+    game.type_text(rig_east + "b ".repeat(12))
+    expect becomes_true(10s, () => screen(game).contains("17:56"))
+
+    var safe_turns = 0
+    simulate(
+      () => for turn, (key, clock) in [("b", "18:41"), (" ", "18:42"), ("b", "19:00")] {
+        shown = press(game, key)
+        if shown.contains(clock) and not shown.contains("Not saved") { safe_turns = turn + 1 }
+      }
+    )
+
+    kill(game)
+    power_loss()
+    row_after: List<Text> = [
+      "› Range 1 0 days no best 17:56, 0 books",
+      "› Range 1 0 days no best 18:41, 0 books",
+      "› Range 1 0 days no best 18:42, 0 books",
+      "› Range 1 1 day 0 books, 0h 00m left, 14 falls none",
+    ]
+    expect listed(press(start(), "l")) is [row] and row_after[safe_turns..].has(row)
+  })
+}
+
+// A logbook that the first release to have one wrote. Its unfinished day has every kind of act.
+const first_release = """
+  aGlnaGxpbmUgbG9nYm9vawqPRY81gttQr5kBYgGDOBQbJATvg/0ZUCrEswAOAAGC+keEZoP9GVAqxLMZ7QEAAXTCu94F
+  g/wDFqV0yMC8/cC8/cDatcFfGMBL3cFfGMBL3cFfGMBL3cFfGMBL3cFfGMBL3cFfGMBL3cFfGMCOxcFfGMBL3cFfGMBL
+  3cH9zQTCu94Ig/wDFqV0yMC8/cC8/cDatcCOrMK73gCD/AMWpXTIwLz9wLz9wNq1wV8YwI7FwV8YwI7FwV8YwI7FwV8Y
+  wI7FwV8YwI7FwV8YwMTr
+  """
+
+test "an old logbook still opens, and its day is still the same day" with scenarios {
+  on_a_machine(() => {
+    write_file("log", codec.from_base64(first_release.replace("\n", "")) else panic("it's base64"))
+    game = start("--logbook log")
+    expect words_in(screen(game).lines()[0]).starts_with("To Splinter, firm: 2 a turn 10:47")
+    expect words_in(screen(game).lines()[14]) == "next -1 · -2 -1 -2 · · ·"
+    expect listed(press(game, "l"))
+      == ["› Range 1 1 day 0 books, 0h 00m left, 14 falls 10:47, 1 book"]
   })
 }
