@@ -25,7 +25,7 @@ pub type App {
   pub readonly seed: u32,
   pub readonly day: Expedition,
   pub readonly logbook: Logbook,
-  pub saving: Saving = :done,
+  pub readonly saving: Saving = :done,
   // Whether the day has ended as its range's best.
   pub readonly is_new_best: Bool = false,
   // The neighbor that's picked on the map.
@@ -41,12 +41,42 @@ pub type App {
 }
   // The game is only ever played in a range that can be finished.
   claim identical(@day.range, @course.range)
+  claim identical(@day.range, Course.new(@seed).range)
+  // Until the day ends, the logbook has the acts that lead to it, and lists it as it stands.
+  claim if not @day.is_over() {
+    identical(diary.day_after(@day.range, @logbook.row(@seed).acts()), some(@day))
+  }
+  claim if @logbook.row(@seed).unfinished is some(kept) {
+    not @day.is_over() and kept.so_far == Score.of(@day)
+  }
+  // Whatever changes the logbook calls for a save, and only a try at one settles that.
+  claim every method except [note_save] {
+    @saving is :due or (@saving == old @saving and identical(@logbook, old @logbook))
+  }
+  claim every method { logbook.keeps_records(old @logbook, @logbook) }
+  // Short of giving up, only the open range's row changes, and it counts a day just as that ends.
+  claim every method except [give_up_chosen] {
+    every seed: u32 {
+      if seed == old @seed {
+        has_ended = @day.is_over() and not (old @day).is_over()
+        @logbook.row(seed).days == (old @logbook).row(seed).days + if has_ended { 1 } else { 0 }
+      } else {
+        @logbook.row(seed) == (old @logbook).row(seed)
+      }
+    }
+  }
 
 // The logbook has an unfinished day that the range's rules don't lead to.
 pub data Unplayable {}
 
 // Takes up the range's unfinished day, or else begins at a fresh morning.
 pub fn App.new(seed: u32, take logbook: Logbook = Logbook.new()) -> App {
+  claim if succeeds {
+    result.seed == seed and identical(result.logbook, old logbook)
+  }
+
+  claim if succeeds { not result.day.is_over() and result.saving is :done }
+
   course = Course.new(seed)
   row = logbook.row(seed)
   Replay { day, last_turn } = diary.replay(course.range, row.acts()) else fail Unplayable {}
@@ -55,6 +85,17 @@ pub fn App.new(seed: u32, take logbook: Logbook = Logbook.new()) -> App {
   }
 
   App { seed, course: proof_only(course), day, last_turn, logbook }
+}
+
+// **Stopping changes nothing.** A game that starts from the logbook of one that's in the middle of
+// a day has that same day, down to the gusts that are still to come.
+pub fn takes_up_the_same_day(stopped: App) -> ProofOnly<Bool> {
+  require not stopped.day.is_over()
+
+  claim result
+
+  started = App.new(stopped.seed, stopped.logbook) catch _ { return proof_only(false) }
+  proof_only(identical(started.day, stopped.day))
 }
 
 pub fn App.screen(self) -> Screen {
@@ -74,6 +115,10 @@ fn App.spend(edit self, act: Act) {
   @last_turn = diary.perform(edit @day, act)
   @is_new_best = @logbook.record(@seed, act, @day)
   @saving = :due
+}
+
+pub fn App.note_save(edit self, has_worked: Bool) {
+  @saving = if has_worked { :done } else { :failed }
 }
 
 pub fn App.face(edit self, direction: Direction) {
@@ -113,14 +158,14 @@ pub fn App.advance_glide(edit self) {
 
 pub fn App.close_book(edit self) { @is_reading = false }
 
-fn App.open_range(edit self, seed: u32) {
-  self = App { ..App.new(seed, copy @logbook), saving: @saving }
+fn morning(seed: u32, take logbook: Logbook) -> App {
+  require logbook.row(seed).unfinished is none
+
+  App.new(seed, logbook) catch _ { panic("a morning has nothing to replay") }
 }
 
 fn App.open_morning(edit self, seed: u32) {
-  require @logbook.row(seed).unfinished is none
-
-  @open_range(seed) catch _ { panic("a morning has nothing to replay") }
+  self = App { ..morning(seed, copy @logbook), saving: @saving }
 }
 
 pub fn App.replay(edit self) { @open_morning(@seed) }
@@ -160,7 +205,12 @@ fn App.show_notice(edit self, notice: Notice?) {
 
 pub fn App.open_chosen(edit self) {
   seed = @chosen_range() else return
-  @open_range(seed) catch _ { @show_notice(:unplayable) }
+  opened = App.new(seed, copy @logbook) catch _ {
+    @show_notice(:unplayable)
+    return
+  }
+
+  self = App { ..opened, saving: @saving }
 }
 
 pub fn App.ask_to_give_up(edit self) {
@@ -171,16 +221,23 @@ pub fn App.ask_to_give_up(edit self) {
 pub fn App.cancel_question(edit self) { @show_notice(none) }
 
 pub fn App.give_up_chosen(edit self) {
-  seed = @chosen_range() else return
-  @logbook.give_up(seed)
-  @saving = :due
-  @show_notice(none)
-  if seed != @seed { return }
+  // Only the chosen range's row changes.
+  claim every other: u32 {
+    some(other) == (old self).chosen_range() or @logbook.row(other) == (old @logbook).row(other)
+  }
 
-  // The page stays open, with a fresh morning behind it.
-  browser = @browser.take()
-  @replay()
-  @browser = browser
+  seed = @chosen_range() else return
+  @show_notice(none)
+  var logbook = copy @logbook
+  logbook.give_up(seed)
+  if seed == @seed {
+    // The page stays open, with a fresh morning behind it.
+    self = App { ..morning(seed, logbook), browser: @browser }
+  } else {
+    @logbook = logbook
+  }
+
+  @saving = :due
 }
 
 pub fn App.read_story(edit self, part: Int) {

@@ -34,12 +34,31 @@ pub fn perform(edit day: Expedition, act: Act) -> Turn? {
   none
 }
 
+// The day that this act would leave, if the rules allow it.
+pub fn after(day: Expedition, act: Act) -> Expedition? {
+  if not is_allowed(day, act) { return none }
+  var later = copy day
+  _ = perform(edit later, act)
+  later
+}
+
+// The day that these acts lead to from the morning.
+pub spec fn day_after(range: Range, acts: [Act]) -> Expedition? {
+  last = acts.last() else return Expedition.new(range)
+  after(try day_after(range, acts[..acts.size - 1]), last)
+}
+
 pub data Replay { day: Expedition, last_turn: Turn? }
 
 // Does these acts from the morning on. Returns none if the rules don't allow one of them.
 pub fn replay(range: Range, acts: [Act]) -> Replay? {
+  claim identical(result?.day, day_after(range, acts))
+  claim if result is some(replayed) { identical(replayed.day.range, range) }
+
   var day = Expedition.new(range), last_turn: Turn? = none
-  for act in acts {
+  for done, act in acts {
+    invariant identical(day_after(range, acts[..done]), some(day)) and identical(day.range, range)
+
     if not is_allowed(day, act) { return none }
     last_turn = perform(edit day, act)
   }

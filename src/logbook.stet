@@ -10,10 +10,22 @@ type Daylight = Size where it <= day_length
 pub data Score { books: Books, daylight: Daylight, falls: Int }
 
 pub fn Score.of(day: Expedition) -> Score {
+  claim result.books == day.books_found.size
+  claim result.daylight == day.daylight and result.falls == day.falls
+
   Score { books: day.books_found.size, daylight: day.daylight, falls: day.falls }
 }
 
+// Most books, then most daylight left, then fewest falls.
+spec fn is_as_good(a: Score, b: Score) -> Bool {
+  a.books > b.books
+    or (a.books == b.books and a.daylight > b.daylight)
+    or (a.books == b.books and a.daylight == b.daylight and a.falls <= b.falls)
+}
+
 fn Score.beats(self, other: Score) -> Bool {
+  claim result == not is_as_good(other, self)
+
   if @books != other.books { return @books > other.books }
   if @daylight != other.daylight { return @daylight > other.daylight }
   @falls < other.falls
@@ -30,6 +42,18 @@ pub type Logbook {
   // The most that she has held in any one day, finished or not.
   pub readonly most_books: Books,
 }
+  claim every method { keeps_records(old self, self) }
+
+// **A range's best never gets worse,** and no row, counted day or part of the story is lost.
+pub spec fn keeps_records(earlier: Logbook, later: Logbook) -> Bool {
+  later.most_books >= earlier.most_books and every seed, before in earlier.rows {
+    later.rows.get(seed) is some(row) and row.days >= before.days and keeps_best(before, row)
+  }
+}
+
+spec fn keeps_best(before: Row, after: Row) -> Bool {
+  if before.best is some(was) { after.best is some(best) and is_as_good(best, was) }
+}
 
 pub Logbook is Bytes { is_saved = true }
 
@@ -45,6 +69,25 @@ pub fn Row.acts(self) -> List<Act> {
 
 // Adds an act, which left the range's day as `day`. Returns whether that ended it as a new best.
 pub fn Logbook.record(edit self, seed: u32, act: Act, day: Expedition) -> Bool {
+  spec before = (old self).row(seed)
+
+  // **Playing one range never changes another's day or record.**
+  claim every other: u32 { other == seed or @rows.get(other) == (old @rows).get(other) }
+
+  // **A day is counted once,** as it ends, and is then no longer there to take up or give up.
+  claim @row(seed).days == before.days + if day.is_over() { 1 } else { 0 }
+  claim (@row(seed).unfinished is none) == day.is_over()
+  claim if @row(seed).unfinished is some(kept) {
+    kept.acts == before.acts() + [act] and kept.so_far == Score.of(day)
+  }
+
+  // Only a day that has ended can be the best, and a tie keeps the earlier.
+  claim result
+    == (day.is_over() and not (before.best is some(best) and is_as_good(best, Score.of(day))))
+  claim @row(seed).best == if result { some(Score.of(day)) } else { before.best }
+
+  claim @most_books == max(old @most_books, day.books_found.size)
+
   var row = @row(seed)
   score = Score.of(day)
   is_new_best = day.is_over() and (if row.best is some(best) { score.beats(best) } else { true })
@@ -64,6 +107,17 @@ pub fn Logbook.record(edit self, seed: u32, act: Act, day: Expedition) -> Bool {
 
 // Counts the range's unfinished day, if it has one, and drops it.
 pub fn Logbook.give_up(edit self, seed: u32) {
+  spec before = (old self).row(seed)
+  claim @row(seed)
+    == if before.unfinished is none {
+      before
+    } else {
+      Row { days: before.days + 1, best: before.best }
+    }
+
+  claim every other: u32 { other == seed or @rows.get(other) == (old @rows).get(other) }
+  claim @rows.keys() == (old @rows).keys() and @most_books == old @most_books
+
   edit row = @rows.get(seed) else return
   if row.unfinished is none { return }
   row.days += 1

@@ -11,13 +11,29 @@ const first_line = "highline logbook\n"
 
 fn encode(logbook: Logbook) -> List<u8> {
   body = bytes.encode(logbook)
-  concat([first_line, crc.crc32(0, body).le_bytes(), body])
+  var contents = copy first_line.bytes
+  contents.put_le32(crc.crc32(0, body))
+  contents + body
 }
 
 fn decode(contents: [u8]) -> Logbook? {
-  rest = try contents.strip_prefix(first_line)
-  checksum = try rest.le32(0)
-  if checksum == crc.crc32(0, rest[4..]) { bytes.try_decode<Logbook>(rest[4..]) } else { none }
+  if not contents.starts_with(first_line) { return none }
+  checksum = try contents.le32(first_line.size)
+  body = contents[first_line.size + 4..]
+  if checksum == crc.crc32(0, body) { bytes.try_decode<Logbook>(body) } else { none }
+}
+
+// What's written is read back as it was, with its rows in the same order.
+pub proof fn reads_back(logbook: Logbook) {
+  claim identical(decode(encode(logbook)), some(logbook))
+
+  maps_go_by_entries()
+  spec contents = encode(logbook)
+  spec body = bytes.encode(logbook)
+  prove contents[first_line.size + 4..] == body
+  prove contents.starts_with(first_line)
+  prove contents.le32(first_line.size) == some(crc.crc32(0, body))
+  prove identical(bytes.try_decode<Logbook>(body), some(logbook))
 }
 
 pub type Refusal = damaged | in_use | cant_open(io.Error)

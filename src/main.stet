@@ -74,8 +74,12 @@ fn save(edit file: LogbookFile?, logbook: Logbook) {
 // Play goes on after a failure, and the next change is the next try.
 fn keep_changes(edit app: App, edit file: LogbookFile?) {
   if app.saving is not :due { return }
-  app.saving = :done
-  save(edit file, app.logbook) catch _ { app.saving = :failed }
+  save(edit file, app.logbook) catch _ {
+    app.note_save(has_worked: false)
+    return
+  }
+
+  app.note_save(has_worked: true)
 }
 
 // Takes over the terminal, runs the view until it ends, and then puts the terminal back. `ui.run`

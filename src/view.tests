@@ -415,7 +415,7 @@ test "every screen says Not saved after a failure, and hides nothing for it" {
   keys = each("?", "", right + "\r", rig_east, found, night, "l", found + "lg", found + "l1")
   var app = App.new(1)
   before = type_into(edit app, keys)
-  app.saving = :failed
+  app.note_save(has_worked: false)
   expect not before.contains("Not saved")
   expect type_into(edit app, "").replace(" Not saved", "").trim_end() == before.trim_end()
   expect type_into(edit app, "").contains("Not saved")
