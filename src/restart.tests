@@ -137,6 +137,16 @@ test "a win is entered while its last book is still open, and only once" with sc
   })
 }
 
+test "Ctrl-C quits at the question, and gives nothing up" with scenarios {
+  on_a_machine(() => {
+    game = first_game()
+    expect press(game, rig_east + "lg").contains("Give up the unfinished day")
+    game.type_text("\x03")
+    expect game.wait_for_exit(1s) == 130
+    expect screen(start()).contains("08:44")
+  })
+}
+
 const at_home = "home/.local/share/highline/logbook"
 
 test "the logbook is under the player's home, or where --logbook says, or nowhere" with scenarios {
