@@ -63,5 +63,7 @@
 - A logbook that's damaged, can't be opened or is in use is left untouched, and the game exits with 1.
 - After keeping the logbook fails, the game tries again at each thing that would be kept, giving up a
   day included, and on quitting. A try that works keeps everything.
+- If the logbook's file is removed during play, the next try puts it back. If another file has taken
+  its place, the game says "Not saved" and leaves that alone, unless it's a copy that isn't in use.
 - A kept day that the range's rules can't replay is damage. From the logbook's page it's refused,
   and can be given up.

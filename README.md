@@ -5,8 +5,10 @@ She crosses between spires on slack webbing, one step a turn, while the ripples 
 steps bounce back to meet her.
 
     stet build
-    tmp/main             # a range picked at random
-    tmp/main --seed 1    # range 1, with the same spires and gusts each time
+    tmp/main                   # the unfinished day that was last played, or a random range
+    tmp/main --seed 1          # range 1, with the same spires and gusts each time
+    tmp/main --logbook PATH    # keep the logbook in this file
+    tmp/main --no-logbook      # start with an empty logbook, and read and write nothing
 
 It needs a UTF-8 terminal of at least 80 by 24, and looks best in full color.
 
@@ -28,10 +30,30 @@ It needs a UTF-8 terminal of at least 80 by 24, and looks best in full color.
 
 A turn costs a minute of daylight, and a fall 45. The rows under the line give its height for the
 next four turns, gusts included, but not the ripples of steps that she has yet to take. The cells
-that she could reach are shaded. `x` turns back, `?` shows the instructions and `q` quits.
+that she could reach are shaded. `x` turns back, `l` opens the logbook, `?` shows the instructions
+and `q` quits.
+
+## The logbook
+Each turn is kept as it's played, so a day goes on where it stood however the game stopped. Each
+range has its unfinished day, its count of days and its best day: most books, then most daylight
+left, then fewest falls. `l` lists the ranges, last played first.
+
+| Key | In the logbook |
+|-|-|
+| ↑ ↓, Enter | choose a range, and open it |
+| g, then y | give up its unfinished day, which counts as a day but is never a best |
+| n | open the next range that has no row |
+| 1 to 5 | read that part of the story again, if she has held that many books in one day |
+| Esc | go back |
+
+It's kept in the file `~/.local/share/highline/logbook`, unless `--logbook` names another. One game
+can use it at a time. If it's in use, damaged or can't be opened, the game says which, leaves it as
+it is and exits with 1. If it can't be written during play, every screen says "Not saved" until a
+later try works.
 
 ## What's proved
-These are about the rules, for any call that returns. None is about the screen or the keys.
+These are about the rules and the logbook, for any call that returns. None is about the screen, the
+keys or the disk.
 - In a turn, every ripple moves its tension's number of cells, flips at an anchor, and passes through
   others unchanged. The height that she meets is the sum of those ripples and the gust that was next.
 - She falls exactly when that height is outside what her move holds. Any height from -3 to +3 has a
@@ -58,12 +80,23 @@ These are about the rules, for any call that returns. None is about the screen o
   summit for any of its neighbors.
 - Each fall and each step that cancels is tallied once.
 - Every range has its five books on five spires, within eight crossings in all.
+- A game that opens a range from the logbook of one that's in the middle of a day there has exactly
+  that day, down to the gusts to come. A logbook's bytes read back as the same logbook, and each
+  change to it marks a save as due. Making that save is only tested.
+- A day adds one to its range's count as it ends or is given up, and is then no longer unfinished.
+  Nothing else changes a count.
+- A day becomes the best exactly when it ends and beats the best so far, or there is none. A range's
+  best never gets worse, and a day that's given up leaves it alone.
+- Nothing changes another range's day or record, except that giving up changes the chosen row.
+- The logbook's mark of the most books held in one day rises with each book past it, and never drops.
 
 ## What's checked as the game runs
 - **That the range can be finished.** As the game makes a range, a search finds a route, and the
   game replays it by its own rules to see that it finds every book before dark. It's proved that no
   range is played without passing that check. If the search finds no route, the range is played in
   still air, and if even that had none, the game would stop with an error.
+- **That the logbook isn't damaged.** Its checksum is checked at the start. An unfinished day is
+  replayed by the rules when its range is opened, and is refused unless it comes to what its row says.
 - Overflow, indexes, that neighbors have a gap, and whether a move, a rig or the pulley is allowed.
 
 ## What's only tested
@@ -73,6 +106,12 @@ These are about the rules, for any call that returns. None is about the screen o
 - That the screen tells the truth. Tests type into the real view, and compare the gusts, ripples,
   forecast and moves in every frame of a walk with the rules. The picture of her and the line trails
   a key by 0.2 seconds, and is checked once it's at rest.
+- That each change is on the disk before the screen shows it, or else the screen says "Not saved".
+  Tests run the real `main` through kills, power cuts and a full or failing disk.
+- That a second game is kept out, even in the middle of a save, and that a logbook that's refused is
+  left untouched.
+- The logbook's page, the order of its rows, which range opens at the start or with `n`, which parts
+  of the story show, and what the ending says of the best day.
 - The replay that checks a route, and counting the crossings between two spires.
 - The numbers in the rules' tables: the speeds, the widths of gusts, the heights that each move
   holds, and what a rig adds in cells and minutes.
