@@ -221,7 +221,14 @@ pub fn App.ask_to_give_up(edit self) {
 pub fn App.cancel_question(edit self) { @show_notice(none) }
 
 pub fn App.give_up_chosen(edit self) {
-  // Only the chosen range's row changes.
+  // The chosen range's unfinished day is counted and gone, and no other row changes.
+  claim if (old self).chosen_range() is some(chosen) {
+    before = (old @logbook).row(chosen)
+    counted = if before.unfinished is none { 0 } else { 1 }
+    after = @logbook.row(chosen)
+    after.days == before.days + counted and after.best == before.best and after.unfinished is none
+  }
+
   claim every other: u32 {
     some(other) == (old self).chosen_range() or @logbook.row(other) == (old @logbook).row(other)
   }
