@@ -1,12 +1,7 @@
 # Notes
 
 ## Open questions about the spec
-- **What if the last try, on quitting, fails too?** The game says "Not saved" and why on standard
-  error, and exits as it otherwise would. The alternative is to exit with 1.
-- **Is Ctrl-C one of the keys that only cancel giving up a day?** No. It gives nothing up, but it
-  still quits, as on every screen. Ctrl-Z still suspends.
-- **Is a file of no bytes an empty logbook?** No, it's damaged. The game never writes one, so it may
-  be all that's left of a good logbook.
+None.
 
 ## Rules that must always hold
 1. **Ripples keep time.** Each moves the tension's whole number of cells a turn, and comes back from
@@ -24,6 +19,8 @@
    as if I'd never left, unless the screen said "Not saved". I can't undo a fall that way.
 9. **Each day is counted once,** and a range's best never gets worse.
 10. **Playing one range never changes another's day or record.**
+11. **A day in which I never tighten plays exactly as it did** before she had a ratchet.
+12. **An older logbook still opens,** with all of its records and unfinished days.
 
 ## Other rules
 - A ripple counts only where it ends a turn, so a fast one doesn't throw her as it passes.
@@ -38,6 +35,15 @@
   cell that she stepped to. The step off the last cell onto rock is always safe.
 - Canceling goes by the ripples, not by their sum. A step where +1 passes -1 cancels the crest, and a
   step where +2 passes -1 cancels nothing.
+- Tightening is a turn in which she holds what a wait does, keeps her cell, stands up and sends no
+  ripple. The line takes its new tension first, so that turn's ripples run at the new speed.
+- Tightening costs 20 minutes in all, or 45 in all if she falls, and the line stays tightened either
+  way. She can't tighten from the leash, and nothing slackens a line.
+- Gusts that are in sight when she tightens keep their width. Any that's sighted in that turn or
+  later has the new tension's.
+- The forecast is for the line's present tension, so `t` shows the height that it would meet beside
+  its key, as the other moves do.
+- The search that shows that a range can be finished never tightens.
 - A line that she has walked stays up, and a pulley crosses it either way in 10 minutes. Turning back
   also takes 10 minutes, and takes the line down.
 - She sees the spires next to any summit that she has stood on, and their books. The map also marks
@@ -47,7 +53,8 @@
 - The books tell one story, in the order that they're found.
 - After a key, she and the line take 0.2 seconds to catch up. The gusts and numbers change at once.
 - On a terminal under 80 by 24, the game asks for room and no key plays a turn.
-- `q` quits at once, without asking.
+- `q` quits at once, without asking. At the question about giving up, `q` and Ctrl-C still quit and
+  Ctrl-Z still suspends, and none of them gives anything up.
 - Each range can have one unfinished day, which begins when she first spends daylight. Every rig,
   move, pulley ride and turning back is kept before the screen shows its result. A picked spire, an
   unconfirmed rig and an open page aren't kept.
@@ -61,8 +68,10 @@
 - A missing logbook is made when the game starts, with any folders above it. One that the game may
   not write counts as one that can't be opened.
 - A logbook that's damaged, can't be opened or is in use is left untouched, and the game exits with 1.
+  A file of no bytes is damaged.
 - After keeping the logbook fails, the game tries again at each thing that would be kept, giving up a
-  day included, and on quitting. A try that works keeps everything.
+  day included, and on quitting. A try that works keeps everything. If the one on quitting fails,
+  the game says "Not saved" and why on standard error, and its exit code doesn't change.
 - If the logbook's file is removed during play, the next try puts it back. If another file has taken
   its place, the game says "Not saved" and leaves that alone, unless it's a copy that isn't in use.
 - A kept day that the range's rules can't replay is damage. From the logbook's page it's refused,
