@@ -227,7 +227,8 @@ test "play goes on with Not saved, until a later try keeps everything" with scen
   })
 }
 
-test "it tries again on quitting, and says so if that fails too" with scenarios {
+test "it tries again on quitting, and if that fails says so, with the same exit code"
+    with scenarios {
   on_a_machine(() => {
     game = first_game()
     _ = press(game, rig_east)
@@ -236,9 +237,9 @@ test "it tries again on quitting, and says so if that fails too" with scenarios 
 
     has_room = each(true, false)
     if has_room { set_disk_fault(:ok) }
-    way_out = each("q", "\x03", "hang up")
+    (way_out, exit_code) = each(("q", 0), ("\x03", 130), ("hang up", 129))
     if way_out == "hang up" { game.signal(:hup) } else { game.type_text(way_out) }
-    _ = game.wait_for_exit(1s)
+    expect game.wait_for_exit(1s) == exit_code
     expect game.terminal_output().contains("highline: Not saved") == not has_room
 
     set_disk_fault(:ok)
