@@ -10,6 +10,7 @@ pub table Move | lowest: Int | highest: Int {
   crouch       | -2          | 2
   lean_back    | -3          | -2
   lean_forward | 2           | 3
+  tighten      | -1          | 1
 }
 
 pub fn Move.holds(self, height: Int) -> Bool { @lowest <= height <= @highest }
@@ -17,7 +18,7 @@ pub fn Move.holds(self, height: Int) -> Bool { @lowest <= height <= @highest }
 // Only a wave of more than 3 leaves her with no stance to take where she is.
 claim every height: Int {
   if -3 <= height <= 3 {
-    Move.all.any(move => move is not :step and move.holds(height))
+    Move.all.any(move => move is not :step | :tighten and move.holds(height))
   }
 }
 
@@ -50,16 +51,22 @@ pub fn Crossing.new(length: Length, tension: Tension, take sky: Sky) -> Crossing
   Crossing { line: Line.still(length, tension), at: 0, pose: :on_line(:wait), sky }
 }
 
-// She has to get up from a crouch before she steps, and from the leash before anything else.
+// She has to get up from a crouch before she steps, and from the leash before anything else. A
+// tight line can't be tightened.
 pub fn Crossing.allows(self, move: Move) -> Bool {
   claim if move is :wait { result }
-  claim if @pose is :on_line(_) and move is not :step { result }
+  claim if @pose is :on_line(_) and move is not :step | :tighten { result }
   claim if move is :step {
     result == (@pose is :on_line(stance) and stance is not :crouch)
   }
 
+  claim if move is :tighten {
+    result == (@pose is :on_line(_) and @line.tension is :slack | :firm)
+  }
+
   claim if @pose is :hanging { result == (move is :wait) }
 
+  if move is :tighten and @line.tension is :tight { return false }
   match @pose {
     :hanging => move is :wait
     :on_line(:crouch) => move is not :step
@@ -74,11 +81,16 @@ pub fn Crossing.target(self, move: Move) -> Size {
   if move is :step { @at + 1 } else { @at }
 }
 
-// The line as she'll meet it in the next turn.
-pub fn Crossing.next_line(self) -> Line {
-  claim is_a_turn_later(result, @line, @sky.in_sight[0])
+// The line's tension in this move's turn, and from then on.
+pub fn Crossing.tension_for(self, move: Move) -> Tension {
+  if move is :tighten { @line.tension.tighter() } else { @line.tension }
+}
 
-  a_turn_later(@line, @sky.in_sight[0])
+// The line as she'll meet it in the next turn, which is the same for every move but tightening.
+pub fn Crossing.next_line(self, move: Move = :wait) -> Line {
+  claim is_a_turn_later(result, @line.at_tension(@tension_for(move)), @sky.in_sight[0])
+
+  a_turn_later(@line.at_tension(@tension_for(move)), @sky.in_sight[0])
 }
 
 // `later` holds the ripples that were on `line`, the gust that lands, and nothing else.
@@ -143,13 +155,13 @@ pub fn Crossing.outcome(self, move: Move) -> Outcome {
     :fell(height) => height == @height_met(move) and not move.lowest <= height <= move.highest
   }
 
-  under_her = @next_line().cells.get(@target(move)) else return :arrived
+  under_her = @next_line(move).cells.get(@target(move)) else return :arrived
   height = under_her.height()
   if move.holds(height) { :held(height) } else { :fell(height) }
 }
 
 spec fn Crossing.height_met(self, move: Move) -> Int? {
-  cell = try @next_line().cells.get(if move is :step { @at + 1 } else { @at })
+  cell = try @next_line(move).cells.get(if move is :step { @at + 1 } else { @at })
   cell.onward + cell.homeward
 }
 
@@ -165,7 +177,15 @@ pub fn Crossing.play(edit self, move: Move) -> Outcome {
   require @allows(move)
 
   claim result == (old self).outcome(move)
-  claim @line.cells.size == (old @line).cells.size and @line.tension == (old @line).tension
+  claim @line.cells.size == (old @line).cells.size
+
+  // Only tightening changes the tension, by one notch, and it does even if she falls.
+  claim if move is :tighten {
+    ((old @line).tension, @line.tension) is (:slack, :firm) | (:firm, :tight)
+  } else {
+    @line.tension == (old @line).tension
+  }
+
   claim result is :arrived or (@pose is :hanging) == (result is :fell(_))
   claim if result is :held(_) { @pose == :on_line(move) }
   claim if old @pose is :hanging { result == :held(0) }
@@ -174,7 +194,7 @@ pub fn Crossing.play(edit self, move: Move) -> Outcome {
   // A step adds a dip to each ripple in its cell, which cancels a crest of one. A crouch takes both
   // ripples, and no move touches another cell.
   claim if result is :held(_) {
-    every at, met in (old self).next_line().cells {
+    every at, met in (old self).next_line(move).cells {
       match move {
         :step if at == @at =>
           @line.cells[at].onward == met.onward - 1 and @line.cells[at].homeward == met.homeward - 1
@@ -202,13 +222,13 @@ pub fn Crossing.play(edit self, move: Move) -> Outcome {
     :fell(_) => {
       // Her weight on the leash stills the line, and the gusts blow past while she hangs.
       @at = @target(move)
-      @line = Line.still(@line.cells.size, @line.tension)
+      @line = Line.still(@line.cells.size, @tension_for(move))
       @pose = :hanging
       @sky.clear()
     }
     :held(_) => {
       @at = @target(move)
-      @line = @next_line()
+      @line = @next_line(move)
       @pose = :on_line(move)
       @sky.advance(@line.cells.size, @line.tension.gust_width)
       if move is :step { @line.push(@at, step_ripple) }

@@ -57,6 +57,7 @@ test "each stance holds its own heights" {
     (Move.crouch, "-2 -1 0 1 2"),
     (Move.lean_back, "-3 -2"),
     (Move.lean_forward, "2 3"),
+    (Move.tighten, "-1 0 1"),
   )
   held = List.filled_by(19, i => i - 9).filter(height => move.holds(height))
   expect held.map(height => "{height}").join(" ") == heights
@@ -115,5 +116,54 @@ test "the forecast comes true while she keeps still" (
       )
       _ = later.play(safe.first() else break)
     }
+  }
+}
+
+test "she can tighten from any stance, a notch at a time, and then step at once" {
+  var crossing = after(9, :slack, [])
+  crossing.pose = :on_line(each(Move.all))
+  for tension in [Tension.firm, :tight] {
+    expect crossing.allows(:tighten) and crossing.play(:tighten) == :held(0)
+    expect crossing.line == Line.still(9, tension) and crossing.at == 0 and crossing.allows(:step)
+  }
+
+  expect not crossing.allows(:tighten)
+}
+
+// From the fourth cell, a ripple has four cells to run, to turn at the anchor and reach her.
+pub fn thrown_by_tightening() -> Crossing {
+  var crossing = after(9, :firm, [])
+  crossing.line.push(3, -2)
+  crossing
+}
+
+test "tightening meets the ripples at their new speed, and a fall leaves the line tightened" {
+  var crossing = thrown_by_tightening()
+  expect crossing.outcome(:wait) == :held(0) and crossing.play(:tighten) == :fell(2)
+  expect crossing.pose is :hanging and crossing.line == Line.still(9, :tight)
+}
+
+test "gusts in sight keep their width as she tightens, and the next has the new one" {
+  var crossing = Crossing.new(12, :firm, Sky.new(:gale, each(0..20)))
+  for _ in 0..3 { _ = crossing.play(:wait) }
+  later = crossing.after(:tighten)
+  expect later.sky.in_sight[..3] == crossing.sky.in_sight[1..]
+  if later.sky.in_sight[3] is some(gust) { expect gust.width == 2 }
+}
+
+test "a line that's tightened at once plays as one that was rigged a notch tighter" (
+  length: TestLength,
+  wind: Wind,
+  seed: Int,
+  moves: List<Move>,
+) {
+  (from, to) = each((Tension.slack, Tension.firm), (Tension.firm, Tension.tight))
+  var tightened = Crossing.new(length, from, Sky.new(wind, seed)).after(:tighten)
+  var rigged = Crossing.new(length, to, Sky.new(wind, seed)).after(:wait)
+  for move in moves {
+    expect tightened.allows(move) == rigged.allows(move)
+    if not rigged.allows(move) { continue }
+    expect tightened.play(move) == rigged.play(move)
+    expect tightened.line == rigged.line and tightened.sky.in_sight == rigged.sky.in_sight
   }
 }

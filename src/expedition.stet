@@ -1,5 +1,5 @@
 // One day in a range: where she is, what she has found, and the daylight that's left.
-import ./crossing { Crossing, Move, Turn }
+import ./crossing { Crossing, Move, Outcome, Turn }
 import ./range { Range, SpireId, book_count, distance, neighbors, trailhead }
 import ./rigging { Rig }
 
@@ -7,6 +7,7 @@ import ./rigging { Rig }
 pub const sunrise = 8 * 60
 pub const day_length = 11 * 60
 pub const turn_minutes = 1
+pub const tighten_minutes = 20
 pub const fall_minutes = 45
 pub const pulley_minutes = 10
 
@@ -148,7 +149,9 @@ pub fn Expedition.play(edit self, move: Move) -> Turn {
   require @allows(move)
 
   claim old @walk is some(before) and result.outcome == before.crossing.outcome(move)
-  claim @daylight == max(0, old @daylight - if result.outcome is :fell(_) { 45 } else { 1 })
+
+  spec cost = if result.outcome is :fell(_) { 45 } else if move is :tighten { 20 } else { 1 }
+  claim @daylight == max(0, old @daylight - cost)
 
   // The line, the sky and her place and pose are just as the crossing's own turn leaves them.
   claim if result.outcome is not :arrived {
@@ -206,13 +209,18 @@ pub fn Expedition.play(edit self, move: Move) -> Turn {
   has_canceled = walk.crossing.cancels(move)
   outcome = walk.crossing.play(move)
   to = walk.to
-  has_fallen = outcome is :fell(_)
 
-  @daylight = after_spending(@daylight, if has_fallen { fall_minutes } else { turn_minutes })
+  @daylight = after_spending(@daylight, minutes_for(move, outcome))
   if has_canceled { @ripples_canceled += 1 }
-  if has_fallen { @falls += 1 }
+  if outcome is :fell(_) { @falls += 1 }
   if outcome is :arrived { @arrive(to) }
   Turn { move, outcome, has_canceled }
+}
+
+table minutes_for(move: Move, outcome: Outcome) -> Int {
+  _        | :fell(_) => fall_minutes
+  :tighten | _        => tighten_minutes
+  _        | _        => turn_minutes
 }
 
 fn Expedition.arrive(edit self, summit: SpireId) {

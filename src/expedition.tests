@@ -1,3 +1,4 @@
+import ./crossing
 import ./line { Tension }
 import ./players { Player }
 import ./range { neighbors }
@@ -32,6 +33,17 @@ test "rigging, turns, falls and a retreat each cost their daylight" {
 
   day.retreat()
   expect day.daylight == rigged - 56 and day.spire == trailhead and not day.has_line(4, 5)
+}
+
+test "tightening takes 20 minutes, or 45 in all if she falls" {
+  var day = Expedition.new(Range.new(1))
+  day.set_out(5, :slack)
+  rigged = day.daylight
+  expect day.play(:tighten).outcome == :held(0) and day.daylight == rigged - 20
+
+  edit walk = day.walk else panic("she's still on the line")
+  walk.crossing = crossing.thrown_by_tightening()
+  expect day.play(:tighten).outcome == :fell(2) and day.daylight == rigged - 65 and day.falls == 1
 }
 
 test "a book is found on its summit, and leads to the next" (seed: u32) {

@@ -7,6 +7,12 @@ pub table Tension | speed: Int | gust_width: Int {
   tight           | 4          | 2
 }
 
+// The ratchet's next notch. It has none past tight.
+pub table Tension.tighter(self) -> Tension {
+  :slack          => :firm
+  :firm or :tight => :tight
+}
+
 // The ripples in one cell, by the way that they're running. A crest is positive and a dip negative.
 pub data Cell { onward: Int = 0, homeward: Int = 0 }
 
@@ -23,6 +29,13 @@ pub fn Line.still(length: Length, tension: Tension) -> Line {
   claim every cell in result.cells { cell == Cell {} }
 
   Line { tension, cells: List.filled(length, Cell {}) }
+}
+
+// Each ripple stays in its cell, and runs on from there at this tension's speed.
+pub fn Line.at_tension(self, tension: Tension) -> Line {
+  claim result.tension == tension and result.cells == @cells
+
+  Line { tension, cells: @cells }
 }
 
 // The ripple that's running onward in cell `at`, once every ripple has moved `distance` cells. If

@@ -49,6 +49,11 @@ fn minutes_to_cross(rig: Rig, gap: Gap) -> Int {
   }
 }
 
+// These players keep the tension that they rigged.
+fn choices_on(crossing: Crossing) -> List<Move> {
+  Move.all.filter(move => move is not :tighten and crossing.allows(move))
+}
+
 // What a move is worth over the next turns. Early steps and a calm line are good.
 fn worth(crossing: Crossing, move: Move, turns: Int) -> Int {
   var later = copy crossing
@@ -59,14 +64,14 @@ fn worth(crossing: Crossing, move: Move, turns: Int) -> Int {
     :held(_) if turns == 1 =>
       gain - later.line.cells.sum(cell => cell.onward.pow(2) + cell.homeward.pow(2))
     :held(_) => {
-      choices = Move.all.filter(next => later.allows(next))
+      choices = choices_on(later)
       gain + (choices.map(next => worth(later, next, turns - 1)).max() else panic("she can wait"))
     }
   }
 }
 
 pub fn Player.choose_move(self, crossing: Crossing) -> Move {
-  choices = Move.all.filter(move => crossing.allows(move))
+  choices = choices_on(crossing)
   if self is :reckless { return choices[0] }
   choices.min_by(move => -worth(crossing, move, 4)) else panic("she can always wait")
 }

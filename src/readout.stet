@@ -1,18 +1,23 @@
 // The numbers under the picture of a crossing: the ripples now, the forecast, and her moves.
 import ./crossing { Crossing, Move, Turn }
+import ./expedition { tighten_minutes }
 import ./scene { cell_columns, column_of }
 import ./stage { Ink, Stage }
 
 const ripples_row = 12
 const forecast_row = 14
 const message_row = 18
+const ratchet_row = 19
 const moves_row = 20
 const move_columns = 16
 
 pub fn draw(edit on: Stage, crossing: Crossing, last_turn: Turn?) {
   draw_ripples(edit on, crossing)
   draw_forecast(edit on, crossing)
-  for move in Move.all { draw_move(edit on, crossing, move) }
+  if crossing.allows(:tighten) { draw_ratchet(edit on, crossing) }
+  for move in Move.all {
+    if move is not :tighten { draw_move(edit on, crossing, move) }
+  }
 
   (message, ink) = if last_turn is some(turn) {
     describe(turn)
@@ -74,6 +79,7 @@ table key_and_title(move: Move) -> (Str, Str) {
   :crouch       => ("↓", "crouch")
   :lean_back    => ("b", "lean back")
   :lean_forward => ("f", "lean forward")
+  :tighten      => ("t", "tighten")
 }
 
 fn draw_move(edit on: Stage, crossing: Crossing, move: Move) {
@@ -82,11 +88,24 @@ fn draw_move(edit on: Stage, crossing: Crossing, move: Move) {
   is_climb = crossing.pose is :hanging and move is :wait
   on.write(column, moves_row, key, :gold, bold: true)
   on.write(column + 2, moves_row, if is_climb { "climb back" } else { title }, :text)
-  on.write(column, moves_row + 1, "holds {signed(move.lowest)} to {signed(move.highest)}", :faint)
+  on.write(column, moves_row + 1, describe_holds(move), :faint)
 
   (verdict, ink) = preview(crossing, move)
   on.write(column, moves_row + 2, verdict, ink)
 }
+
+// The forecast is for the present tension, so only this row shows what tightening would meet.
+fn draw_ratchet(edit on: Stage, crossing: Crossing) {
+  (key, title) = key_and_title(:tighten)
+  on.write(1, ratchet_row, key, :gold, bold: true)
+  on.write(3, ratchet_row, "{title} ({tighten_minutes} min)", :text)
+  on.write(21, ratchet_row, describe_holds(:tighten), :faint)
+
+  (verdict, ink) = preview(crossing, :tighten)
+  on.write(37, ratchet_row, verdict, ink)
+}
+
+fn describe_holds(move: Move) -> Text { "holds {signed(move.lowest)} to {signed(move.highest)}" }
 
 fn preview(crossing: Crossing, move: Move) -> (Text, Ink) {
   if not crossing.allows(move) { return ("get up first", :faint) }
@@ -120,4 +139,5 @@ table describe_held(move: Move, height: Int) -> Str {
   :crouch       | _ => "She crouches, and her knees soak up the ripple."
   :lean_back    | _ => "She leans back, and the dip slides by."
   :lean_forward | _ => "She leans into the crest, and it passes."
+  :tighten      | _ => "She works the ratchet, and the line comes up a notch."
 }

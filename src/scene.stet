@@ -166,12 +166,12 @@ fn draw_line(edit on: Stage, line: Line, drift: F64) {
 }
 
 table figure(pose: Pose) -> [Str; 3] {
-  :on_line(:step)         => [`_o_`, ` | `, `/ >`]
-  :on_line(:wait)         => [`\o/`, ` | `, ` ║ `]
-  :on_line(:crouch)       => [`   `, `_o_`, `<_>`]
-  :on_line(:lean_back)    => [`o_ `, ` \ `, ` /|`]
-  :on_line(:lean_forward) => [` _o`, ` / `, `|\ `]
-  :hanging                => [` ┃ `, `\o/`, `/ \`]
+  :on_line(:step)            => [`_o_`, ` | `, `/ >`]
+  :on_line(:wait | :tighten) => [`\o/`, ` | `, ` ║ `]
+  :on_line(:crouch)          => [`   `, `_o_`, `<_>`]
+  :on_line(:lean_back)       => [`o_ `, ` \ `, ` /|`]
+  :on_line(:lean_forward)    => [` _o`, ` / `, `|\ `]
+  :hanging                   => [` ┃ `, `\o/`, `/ \`]
 }
 
 fn draw_highliner(edit on: Stage, crossing: Crossing, drift: F64) {

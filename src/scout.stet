@@ -51,6 +51,7 @@ fn cross_gap(gap: Gap, near_anchors: [Anchor], far_anchors: [Anchor], breadth: S
 const turn_limit = 60
 
 // Tries each move after each of the most promising attempts so far, until one of them arrives.
+// It never tightens, since a range's wind depends on what it finds, and kept days on that wind.
 fn cross_line(rig: Rig, gap: Gap, breadth: Size) -> Attempt? {
   start = Attempt { rig, crossing: rig.string_across(gap), moves: [], minutes: rig.minutes() }
   var attempts: List<Attempt> = [start]
@@ -58,7 +59,7 @@ fn cross_line(rig: Rig, gap: Gap, breadth: Size) -> Attempt? {
     var longer = List<Attempt>()
     for attempt in attempts {
       for move in Move.all {
-        if not attempt.crossing.allows(move) { continue }
+        if move is :tighten or not attempt.crossing.allows(move) { continue }
         var next = copy attempt
         outcome = next.crossing.play(move)
         next.moves.push(move)

@@ -9,6 +9,11 @@ test "the scout finds a route that finishes a range" (seed: u32) {
   )
 }
 
+test "the scout never tightens a line, so no range depends on the ratchet" {
+  legs = find_route(Range.new(each(0..20)), 2) else panic("these ranges are easy")
+  expect not legs.any(leg => leg.moves.has(:tighten))
+}
+
 // Every choice of anchors that a spire can have.
 fn anchor_sets() -> List<List<Anchor>> {
   sets = List.filled_by(16, bits => Anchor.all.filter(anchor => (bits >> Int(anchor)) % 2 == 1))

@@ -45,6 +45,7 @@ const move_keys: List<(Key, Move)> = [
   (:down, :crouch),
   (:char('b'), :lean_back),
   (:char('f'), :lean_forward),
+  (:char('t'), :tighten),
 ]
 
 const direction_keys: List<(Key, Direction)> = [

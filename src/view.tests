@@ -230,6 +230,7 @@ pub table key_for(move: Move) -> Str {
   :crouch       => down
   :lean_back    => "b"
   :lean_forward => "f"
+  :tighten      => "t"
 }
 
 fn key_toward(from: Int, to: Int) -> Str {

@@ -6,7 +6,7 @@ import ./app { app_on }
 import ./crossing { Crossing, Move }
 import ./line { Tension }
 import ./stage { Ink }
-import ./view { key_for }
+import ./view { key_for, words_in }
 import ./wind { Gust, Sky }
 
 // The shortest and the longest line that can be rigged, and those between.
@@ -95,6 +95,7 @@ table title(move: Move) -> Str {
   :crouch       => "↓ crouch"
   :lean_back    => "b lean back"
   :lean_forward => "f lean forward"
+  :tighten      => "t tighten (20 min)"
 }
 
 fn with_sign(height: Int) -> Text { "{if height > 0 { "+" } else { "" }}{height}" }
@@ -116,7 +117,7 @@ fn true_verdict(take crossing: Crossing, move: Move) -> Text {
 
 fn expect_moves(picture: Picture, crossing: Crossing) {
   rows = picture.rows[20..=22].map(row => in_columns(row.char_list(), 16))
-  for index, move in Move.all {
+  for index, move in Move.all.filter(move => move is not :tighten) {
     shown = rows.map(row => row[index].trim())
     is_climb = crossing.pose is :hanging and move is :wait
     expect shown[0] == if is_climb { "↑ climb back" } else { title(move) }
@@ -125,9 +126,19 @@ fn expect_moves(picture: Picture, crossing: Crossing) {
   }
 }
 
+// Tightening has a row to itself, which is empty when she can't.
+fn expect_ratchet(picture: Picture, crossing: Crossing) {
+  expect words_in(picture.rows[19])
+    == if crossing.pose is :hanging or crossing.line.tension is :tight {
+      ""
+    } else {
+      "{title(:tighten)} holds -1 to +1 {true_verdict(crossing, :tighten)}"
+    }
+}
+
 // A player may go by color alone, so a fall is red and nothing else in its row is.
 fn expect_verdict_colors(frame: Frame) {
-  for run in frame.runs()[22] {
+  for run in frame.runs()[19] + frame.runs()[22] {
     if run.text.is_blank() { continue }
     expect (run.style.color == Ink.bad.color) == run.text.contains("✗")
   }
@@ -164,6 +175,7 @@ fn watch(take crossing: Crossing, picks: [u8]) -> List<Text> {
       expect_heights(picture, crossing)
       expect_reach(frame, picture, crossing)
       expect_moves(picture, crossing)
+      expect_ratchet(picture, crossing)
       expect_verdict_colors(frame)
       screens.push(frame.text())
 
@@ -181,9 +193,11 @@ fn watch(take crossing: Crossing, picks: [u8]) -> List<Text> {
   screens
 }
 
-// Most picks are safe moves, which keep the line lively where a fall would still it.
+// Most picks are safe moves, which keep the line lively where a fall would still it. Few tighten,
+// or every line would soon be tight.
 fn pick_move(crossing: Crossing, pick: u8) -> Move {
-  allowed = Move.all.filter(move => crossing.allows(move))
+  if pick % 16 == 15 and crossing.allows(:tighten) { return :tighten }
+  allowed = Move.all.filter(move => move is not :tighten and crossing.allows(move))
   safe = allowed.filter(move => crossing.outcome(move) is not :fell(_))
   choices = if safe.is_empty() or pick >= 240 { allowed } else { safe }
   choices[Int(pick) % choices.size]
@@ -204,6 +218,25 @@ test "a long walk in a gale shows all that there is to show, and truly" {
   crossing = Crossing.new(22, each(Tension.all), Sky.new(:gale, 1))
   screens = watch(crossing, List.filled_by(48, turn => u8(turn % 7)))
   for sight in ["↑↑", "↓↓", "⇈⇈", "⇊⇊"] { expect screens.any(screen => screen.contains(sight)) }
+}
+
+test "every frame tells the truth as she tightens a lively line, and then again" {
+  set_time_limit(120s)
+  picks = List.filled_by(18, turn => if turn % 7 == 6 { u8(15) } else { u8(turn % 7) })
+  screens = watch(Crossing.new(12, :slack, Sky.new(:gale, each(0..3))), picks)
+  for top in ["slack: 1", "firm: 2", "tight: 4"] {
+    expect screens.any(screen => screen.contains(top))
+  }
+}
+
+test "the screen warns of a fall that only tightening would bring" {
+  var app = app_on(crossing.thrown_by_tightening())
+  rows = view.type_into(edit app, "").lines().map(row => words_in(row))
+  expect rows[14].starts_with("next · ") and rows[19].ends_with("✗ +2 falls")
+
+  screen = view.type_into(edit app, "t")
+  expect screen.contains("A crest of 2 throws her") and screen.contains("tight: 4 a turn")
+  expect screen.contains("08:45") and screen.contains("climb back")
 }
 
 test "a fall is blamed on the height that threw her" {
