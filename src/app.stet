@@ -12,11 +12,11 @@ pub type Screen = help | logbook | question | story | map | rigging | line | boo
 
 // After a move, the picture shows the ripples running on from where they were. It's only for
 // show: the turn has been played, and the next key needn't wait for it.
-pub data Glide { from: Crossing, frame: Int = 1 }
+pub data Glide { from: Crossing, speed: Int, frame: Int = 1 }
 
 const glide_frames = 8
 
-pub fn Glide.drift(self) -> F64 { F64(@from.line.tension.speed * @frame) / F64(glide_frames) }
+pub fn Glide.drift(self) -> F64 { F64(@speed * @frame) / F64(glide_frames) }
 
 // Whether the logbook's file has all that the logbook does. A change makes a save due.
 pub type Saving = done | due | failed
@@ -144,7 +144,11 @@ pub fn App.rig_plan(edit self) {
 
 pub fn App.play(edit self, move: Move) {
   if not @day.allows(move) { return }
-  @glide = @day.walk.map(walk => Glide { from: walk.crossing })
+  @glide = @day.walk.map(walk => Glide {
+    from: walk.crossing,
+    speed: walk.crossing.tension_for(move).speed,
+  })
+
   books_before = @day.books_found.size
   @spend(:move(move))
   @is_reading = @day.books_found.size > books_before

@@ -46,6 +46,14 @@ test "the ripples glide for a moment, and then a fall shows her below the line" 
   expect pictures[7].lines()[9].contains("┃") and session.next_timeout() is none
 }
 
+test "as she tightens, the ripples glide at their new speed" {
+  (key, halfway) = each((up, 1.0), ("t", 2.0))
+  var app = on_a_line()
+  _ = type_into(edit app, right + key)
+  for _ in 0..3 { app.advance_glide() }
+  expect app.glide?.drift() == some(halfway)
+}
+
 test "a small terminal asks for room, and plays no turn" {
   var app = on_a_line()
   expect type_into(edit app, right, (79, 24)).contains("at least 80 by 24")
