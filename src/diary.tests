@@ -21,6 +21,9 @@ test "a replay makes each kind of act" {
   ridden_back = replayed(walk_to_anvil() + [:ride_pulley(4)]).day
   expect ridden_back.spire == 4 and ridden_back.daylight == 660 - 63
 
+  tightened = replayed([rig_east(), :move(:tighten)]).day
+  expect tightened.walk?.crossing.line.tension == some(:tight) and tightened.daylight == 660 - 64
+
   turned_back = replayed([rig_east(), :move(:lean_back), :retreat]).day
   expect turned_back.walk is none and turned_back.falls == 1 and turned_back.daylight == 660 - 99
 }
@@ -32,6 +35,8 @@ test "a replay refuses what the rules don't allow" {
     [:ride_pulley(5)],
     [rig_east(), rig_east()],
     [rig_east(), :move(:crouch), :move(:step)],
+    [rig_east(), :move(:tighten), :move(:tighten)],
+    [rig_east(), :move(:lean_back), :move(:tighten)],
     walk_to_anvil() + [:ride_pulley(4), rig_east()],
   )
   expect replay(Range.new(1), acts) is none

@@ -276,7 +276,8 @@ test "whatever fails as she plays, the day is kept at least as far as the screen
   })
 }
 
-// A logbook that the first release to have one wrote. Its unfinished day has every kind of act.
+// A logbook that the first release to have one wrote. Its unfinished day has every kind of act
+// that there was.
 const first_release = """
   aGlnaGxpbmUgbG9nYm9vawqPRY81gttQr5kBYgGDOBQbJATvg/0ZUCrEswAOAAGC+keEZoP9GVAqxLMZ7QEAAXTCu94F
   g/wDFqV0yMC8/cC8/cDatcFfGMBL3cFfGMBL3cFfGMBL3cFfGMBL3cFfGMBL3cFfGMBL3cFfGMCOxcFfGMBL3cFfGMBL
@@ -284,13 +285,39 @@ const first_release = """
   wI7FwV8YwI7FwV8YwMTr
   """
 
+fn start_from(base64: Str) -> HostProcess {
+  write_file("log", codec.from_base64(base64.replace("\n", "")) else panic("it's base64"))
+  start("--logbook log")
+}
+
 test "an old logbook still opens, and its day is still the same day" with scenarios {
   on_a_machine(() => {
-    write_file("log", codec.from_base64(first_release.replace("\n", "")) else panic("it's base64"))
-    game = start("--logbook log")
+    game = start_from(first_release)
     expect words_in(screen(game).lines()[0]).starts_with("To Splinter, firm: 2 a turn 10:47")
     expect words_in(screen(game).lines()[14]) == "next -1 · -2 -1 -2 · · ·"
     expect listed(press(game, "l"))
       == ["› Range 1 1 day 0 books, 0h 00m left, 14 falls 10:47, 1 book"]
+  })
+}
+
+// The last release with no ratchet wrote this, after she rigged east in range 1 and stepped once.
+const before_the_ratchet = """
+  aGlnaGxpbmUgbG9nYm9vawoUD2bcgttQr5kAYgGDOBQbJATv4ACC+keEZoP9GVAqxLMZZwIAAGLCu94Fg/wDFqV0yMC8
+  /cC8/cDatcFfGMBL3Q==
+  """
+
+test "a day from before the ratchet can be tightened, and a kill doesn't undo that" with scenarios {
+  on_a_machine(() => {
+    game = start_from(before_the_ratchet)
+    unbroken = first_game("--no-logbook")
+    expect screen(game) == press(unbroken, rig_east + right)
+    expect screen(game).contains("firm: 2 a turn") and screen(game).contains("08:45")
+
+    game.type_text("t")
+    expect becomes_true(1s, () => screen(game).contains("09:05"))
+    kill(game)
+    resumed = screen(start("--logbook log"))
+    expect resumed == press(unbroken, "t") and resumed.contains("tight: 4 a turn")
+    expect words_in(resumed.lines()[14]) == "next · · · · · · +2 ·"
   })
 }
