@@ -27,11 +27,15 @@ It needs a UTF-8 terminal of at least 80 by 24, and looks best in full color.
 | ↓ | crouch | -2 to +2 | soaks up the ripples under her, but she can't step next |
 | b | lean back | -3 to -2 | |
 | f | lean forward | +2 to +3 | |
+| t | tighten | -1 to +1 | makes a slack line firm or a firm one tight, and leaves her standing |
 
-A turn costs a minute of daylight, and a fall 45. The rows under the line give its height for the
-next four turns, gusts included, but not the ripples of steps that she has yet to take. The cells
-that she could reach are shaded. `x` turns back, `l` opens the logbook, `?` shows the instructions
-and `q` quits.
+A turn costs a minute of daylight, tightening 20 and a fall 45. The rows under the line give its
+height for the next four turns, gusts included, but not the ripples of steps that she has yet to
+take. The cells that she could reach are shaded. `x` turns back, `l` opens the logbook, `?` shows
+the instructions and `q` quits.
+
+She can tighten from any stance, but not from the leash, and there's no slackening. The ripples run
+at the new speed in that very turn, so go by the height beside `t`, and not by the rows.
 
 ## The logbook
 Each turn is kept as it's played, so a day goes on where it stood however the game stopped. Each

@@ -1,5 +1,5 @@
 // The screens that are only read: the instructions, a summit book, and the end of the day.
-import ./expedition { Expedition, fall_minutes }
+import ./expedition { Expedition, fall_minutes, tighten_minutes }
 import ./wind { turns_in_sight }
 import ./header
 import ./logbook { Score }
@@ -100,12 +100,17 @@ pub fn draw_help(edit on: Stage) {
         "apart from what she has yet to add. A turn takes a minute.",
       ],
     ),
+    (
+      "Ratchet",
+      ["Press t to tighten the line a notch. That turn takes {tighten_minutes} minutes."],
+    ),
     ("Logbook", ["It keeps each day as she goes, and her best. Press l to open it."]),
   ]
-  for index, (title, lines) in topics {
-    row = 3 + 3 * index
+  var row = 2
+  for (title, lines) in topics {
     on.write(4, row, title, :gold)
     for below, line in lines { on.write(14, row + below, line, :text) }
+    row += lines.size + 1
   }
 }
 

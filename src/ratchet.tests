@@ -97,3 +97,10 @@ test "at the question about giving up, t cancels like any other key, and tighten
   expect app.screen() is :logbook and app.day.daylight == 660 - 44
   expect app.logbook.row(1).days == 0
 }
+
+test "the instructions give the key and its cost, and still fit above their own keys" {
+  var app = App.new(1)
+  rows = type_into(edit app, "?").lines().map(row => words_in(row))
+  expect rows.has("Ratchet Press t to tighten the line a notch. That turn takes 20 minutes.")
+  expect rows[22].ends_with("Press l to open it.") and rows[23].starts_with("Enter play")
+}
