@@ -53,7 +53,8 @@ left, then fewest falls. `l` lists the ranges, last played first.
 It's kept in the file `~/.local/share/highline/logbook`, unless `--logbook` names another. One game
 can use it at a time. If it's in use, damaged or can't be opened, the game says which, leaves it as
 it is and exits with 1. If it can't be written during play, every screen says "Not saved" until a
-later try works.
+later try works. A release from before the ratchet takes a logbook for damaged while one of its
+unfinished days has a tightening in it.
 
 ## What's proved
 These are about the rules and the logbook, for any call that returns. None is about the screen, the
@@ -67,12 +68,17 @@ keys or the disk.
   another cell.
 - A step always cancels a lone crest of +1. It counts as canceling exactly when it holds and a crest
   that arrived is gone.
+- She can tighten exactly when she's on a slack or firm line and not on the leash. That takes the
+  line up one notch and keeps its length, even if she falls, and no other move changes its tension.
+- Tightening meets the same height, and leaves the same ripples, as a wait would if the line had
+  already been a notch tighter. She keeps her cell, and can step next unless she fell.
 - A gust that lands has been in sight for four turns, unchanged, and has counted down from 4. While
   she stays on the line, each comes one turn nearer each turn. After a fall, and on a newly rigged
   line, the sky is empty and the line is still.
 - Each row of the forecast is the one before it a turn later, with that turn's gust. If she waits or
   leans, and doesn't fall, the first row comes true and the others move up unchanged.
-- A turn of the day leaves the line, the sky and her just as those rules say, and costs a minute.
+- A turn of the day leaves the line, the sky and her just as those rules say, and costs a minute,
+  or 20 if she tightens. Rigging a notch tighter always costs less than that.
 - A fall costs 45 minutes instead, or the rest of the day. She loses no book, line or ground. While
   there's light she can climb back, and the climb never fails.
 - Rigging costs its minutes, and puts her at the start of a line of that rig's length and tension.
@@ -116,6 +122,9 @@ keys or the disk.
   left untouched.
 - The logbook's page, the order of its rows, which range opens at the start or with `n`, which parts
   of the story show, and what the ending says of the best day.
+- That logbooks from earlier releases still open with the same days, and that the search for a route
+  never tightens, so that ranges are as they were. Also that a gust that's sighted after tightening
+  has the new tension's width.
 - The replay that checks a route, and counting the crossings between two spires.
 - The numbers in the rules' tables: the speeds, the widths of gusts, the heights that each move
   holds, and what a rig adds in cells and minutes.

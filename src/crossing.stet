@@ -83,6 +83,8 @@ pub fn Crossing.target(self, move: Move) -> Size {
 
 // The line's tension in this move's turn, and from then on.
 pub fn Crossing.tension_for(self, move: Move) -> Tension {
+  claim (result == @line.tension) == (move is not :tighten or @line.tension is :tight)
+
   if move is :tighten { @line.tension.tighter() } else { @line.tension }
 }
 
@@ -265,6 +267,29 @@ pub proof fn steps_cancel_crests(before: Crossing, move: Move, met: Cell) {
   claim if move is :step and (met == Cell { onward: 1 } or met == Cell { homeward: 1 }) {
     before.cancels(move) and left.onward <= 0 and left.homeward <= 0
   }
+}
+
+// Tightening comes to just what a wait would, if the line had already been a notch tighter.
+pub proof fn tightening_is_a_wait(before: Crossing, tighter: Crossing) {
+  require before.allows(:tighten)
+  require (before.line.tension, tighter.line.tension) is (:slack, :firm) | (:firm, :tight)
+  require tighter.line.cells == before.line.cells and tighter.at == before.at
+  require identical(tighter.sky, before.sky)
+
+  spec after = before.after(:tighten)
+  spec waited = tighter.after(:wait)
+  claim before.outcome(:tighten) == tighter.outcome(:wait)
+  claim after.line == waited.line and after.at == before.at
+
+  // Unless it throws her, she's left standing, and can step at once.
+  claim after.allows(:step) == (before.outcome(:tighten) is :held(_))
+
+  one_line_follows(
+    before.next_line(:tighten),
+    tighter.next_line(),
+    tighter.line,
+    before.sky.in_sight[0],
+  )
 }
 
 // Whatever she does on the line, and even if she falls, the gust that's about to land has been in

@@ -1,7 +1,8 @@
 // One day in a range: where she is, what she has found, and the daylight that's left.
 import ./crossing { Crossing, Move, Outcome, Turn }
+import ./line { Tension }
 import ./range { Range, SpireId, book_count, distance, neighbors, trailhead }
-import ./rigging { Rig }
+import ./rigging { Rig, tension_minutes }
 
 // All of these are in minutes, and sunrise is counted from midnight.
 pub const sunrise = 8 * 60
@@ -10,6 +11,11 @@ pub const turn_minutes = 1
 pub const tighten_minutes = 20
 pub const fall_minutes = 45
 pub const pulley_minutes = 10
+
+// Rigging a line right is always cheaper than rigging it a notch slacker and tightening it.
+claim every tension: Tension {
+  tension_minutes(tension.tighter()) < tension_minutes(tension) + tighten_minutes
+}
 
 // The line that she's on, and the spire at its far end.
 pub data Walk { to: SpireId, crossing: Crossing }

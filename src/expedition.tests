@@ -1,5 +1,4 @@
 import ./crossing
-import ./line { Tension }
 import ./players { Player }
 import ./range { neighbors }
 
