@@ -283,13 +283,6 @@ pub proof fn tightening_is_a_wait(before: Crossing, tighter: Crossing) {
 
   // Unless it throws her, she's left standing, and can step at once.
   claim after.allows(:step) == (before.outcome(:tighten) is :held(_))
-
-  one_line_follows(
-    before.next_line(:tighten),
-    tighter.next_line(),
-    tighter.line,
-    before.sky.in_sight[0],
-  )
 }
 
 // Whatever she does on the line, and even if she falls, the gust that's about to land has been in
