@@ -35,10 +35,8 @@ None.
   cell that she stepped to. The step off the last cell onto rock is always safe.
 - Canceling goes by the ripples, not by their sum. A step where +1 passes -1 cancels the crest, and a
   step where +2 passes -1 cancels nothing.
-- Tightening is a turn in which she holds what a wait does, keeps her cell, stands up and sends no
-  ripple. The line takes its new tension first, so that turn's ripples run at the new speed.
-- Tightening costs 20 minutes in all, or 45 in all if she falls, and the line stays tightened either
-  way. She can't tighten from the leash, and nothing slackens a line.
+- Tightening sends no ripple. A fall in that turn costs 45 minutes in all, and the line stays
+  tightened. A line that's rigged again has the rig's tension.
 - Gusts that are in sight when she tightens keep their width. Any that's sighted in that turn or
   later has the new tension's.
 - The forecast is for the line's present tension, so `t` shows the height that it would meet beside

@@ -78,7 +78,7 @@ keys or the disk.
 - Each row of the forecast is the one before it a turn later, with that turn's gust. If she waits or
   leans, and doesn't fall, the first row comes true and the others move up unchanged.
 - A turn of the day leaves the line, the sky and her just as those rules say, and costs a minute,
-  or 20 if she tightens. Rigging a notch tighter always costs less than that.
+  or 20 if she tightens. Each notch of tension adds less than 20 minutes to a rig.
 - A fall costs 45 minutes instead, or the rest of the day. She loses no book, line or ground. While
   there's light she can climb back, and the climb never fails.
 - Rigging costs its minutes, and puts her at the start of a line of that rig's length and tension.
