@@ -57,13 +57,17 @@ later try works. A release from before the ratchet takes a logbook for damaged w
 unfinished days has a tightening in it.
 
 ## What's proved
-These are about the rules and the logbook, for any call that returns. None is about the screen, the
-keys or the disk.
+These are about the rules and the logbook, and hold unless the game crashes or hangs. The screen, the
+keys and the disk are only tested, and so are the numbers in the rules' tables, such as each speed.
+
+**On the line**
 - In a turn, every ripple moves its tension's number of cells, flips at an anchor, and passes through
-  others unchanged. The height that she meets is the sum of those ripples and the gust that was next.
-- She falls exactly when that height is outside what her move holds. Any height from -3 to +3 has a
-  stance that holds it, and she can take that stance unless she's on the leash. Nothing holds a
-  greater height, so there can be turns when every move falls.
+  others unchanged. The gust that lands adds a ripple each way in every cell that it covers.
+- The height that she meets is the sum of the ripples in her cell. She falls exactly when her move
+  doesn't hold that height.
+- Any height from -3 to +3 has a stance that holds it, and she can take that stance unless she's on
+  the leash. Nothing holds a greater height, but that's only tested. There can be turns when every
+  move falls.
 - A step that holds adds one dip each way, and a crouch that holds clears her cell. Neither changes
   another cell.
 - A step always cancels a lone crest of +1. It counts as canceling exactly when it holds and a crest
@@ -72,33 +76,39 @@ keys or the disk.
   line up one notch and keeps its length, even if she falls, and no other move changes its tension.
 - Tightening meets the same height, and leaves the same ripples, as a wait would if the line had
   already been a notch tighter. She keeps her cell, and can step next unless she fell.
-- A gust that lands has been in sight for four turns, unchanged, and has counted down from 4. While
-  she stays on the line, each comes one turn nearer each turn. After a fall, and on a newly rigged
-  line, the sky is empty and the line is still.
+- A gust that lands has been in sight for four turns, unchanged, and has come one turn nearer in
+  each. After a fall, and on a newly rigged line, the sky is empty and the line is still.
 - Each row of the forecast is the one before it a turn later, with that turn's gust. If she waits or
   leans, and doesn't fall, the first row comes true and the others move up unchanged.
-- A turn of the day leaves the line, the sky and her just as those rules say, and costs a minute,
-  or 20 if she tightens. Each notch of tension adds less than 20 minutes to a rig.
+
+**In a day**
+- Every turn follows the rules above, and costs a minute, or 20 if she tightens.
 - A fall costs 45 minutes instead, or the rest of the day. She loses no book, line or ground. While
   there's light she can climb back, and the climb never fails.
-- Rigging costs its minutes, and puts her at the start of a line of that rig's length and tension.
-  The pulley and turning back cost 10 minutes each. One only moves her to the other spire, and the
-  other only takes her off the line and leaves nothing up.
+- Rigging costs the rig's minutes, and puts her at the start of a line of its length and tension. A
+  notch of tension is priced at less than the 20 minutes of tightening. Adding up a rig's minutes and
+  cells is only tested.
+- The pulley costs 10 minutes, and only moves her to the other spire. Turning back costs 10 minutes,
+  and only returns her to the spire that she left, with that line taken down.
 - Walking onto a summit finds its book and no other, and leaves the line up. No book is lost or
   counts twice, and the day is won exactly when she holds all five.
 - The day ends at dusk or with the fifth book, and no sooner. Until then, she can set out from a
   summit for any of its neighbors.
 - Each fall and each step that cancels is tallied once.
-- Every range has its five books on five spires, within eight crossings in all.
-- A game that opens a range from the logbook of one that's in the middle of a day there has exactly
-  that day, down to the gusts to come. A logbook's bytes read back as the same logbook, and each
-  change to it marks a save as due. Making that save is only tested.
+- Every range has its five books on five spires, within eight crossings in all. Which spires are
+  neighbors, and how many crossings lie between two, is only tested.
+
+**In the logbook**
+- An unfinished day that's opened again by the same release is exactly as she left it, down to the
+  gusts to come.
+- A logbook reads back just as it was written, and each change to it calls for a save. Making that
+  save is only tested.
 - A day adds one to its range's count as it ends or is given up, and is then no longer unfinished.
   Nothing else changes a count.
 - A day becomes the best exactly when it ends and beats the best so far, or there is none. A range's
   best never gets worse, and a day that's given up leaves it alone.
-- Nothing changes another range's day or record, except that giving up changes the chosen row.
-- The logbook's mark of the most books held in one day rises with each book past it, and never drops.
+- Playing one range never changes another's day or record. Giving up changes only the chosen range's.
+- The logbook remembers the most books that she has held in one day, and that number never drops.
 
 ## What's checked as the game runs
 - **That the range can be finished.** As the game makes a range, a search finds a route, and the
@@ -125,7 +135,7 @@ keys or the disk.
 - That logbooks from earlier releases still open with the same days, and that the search for a route
   never tightens, so that ranges are as they were. Also that a gust that's sighted after tightening
   has the new tension's width.
-- The replay that checks a route, and counting the crossings between two spires.
+- The replay that checks a route.
 - The numbers in the rules' tables: the speeds, the widths of gusts, the heights that each move
   holds, and what a rig adds in cells and minutes.
 - The balance. The search knows every gust in advance, so it doesn't show that a range is easy. A
