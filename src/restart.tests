@@ -9,43 +9,43 @@ import ./logbook_page { listed }
 import ./main
 import ./view { down, keys_to_win, right, rig_east, up, words_in }
 
-fn on_a_machine(scene: fn()) {
+pub fn on_a_machine(scene: fn()) {
   scenarios.run(main.main, autostart: false, settings: ["HOME=home"], scene)
 }
 
-fn screen(game: HostProcess) -> Text {
+pub fn screen(game: HostProcess) -> Text {
   var pane = tui.Pane.new(80, 24, 0)
   _ = pane.push(game.terminal_output().bytes)
   pane.frame(0).text()
 }
 
 // Returns the screen once it's at rest.
-fn press(game: HostProcess, keys: Str) -> Text {
+pub fn press(game: HostProcess, keys: Str) -> Text {
   game.type_text(keys)
   wait(1s)
   screen(game)
 }
 
-fn start(arguments: Str = "") -> HostProcess {
+pub fn start(arguments: Str = "") -> HostProcess {
   game = start_command(arguments, has_terminal: true)
   wait(1s)
   game
 }
 
 // Range 1 with an empty logbook, and the instructions closed.
-fn first_game(arguments: Str = "") -> HostProcess {
+pub fn first_game(arguments: Str = "") -> HostProcess {
   game = start("--seed 1 {arguments}".trim())
   expect screen(game).contains("H I G H L I N E") and screen(game).contains("Logbook")
   _ = press(game, "\r")
   game
 }
 
-fn quit(game: HostProcess) {
+pub fn quit(game: HostProcess) {
   game.type_text("q")
   expect game.wait_for_exit(1s) == 0
 }
 
-fn kill(game: HostProcess) {
+pub fn kill(game: HostProcess) {
   game.signal(:kill)
   _ = game.wait_for_exit(1s)
 }
@@ -165,7 +165,7 @@ test "the logbook is under the player's home, or where --logbook says, or nowher
 }
 
 // Runs a game that doesn't get to start, and returns what it said.
-fn refusal(arguments: Str, exit_code: Int = 1) -> Text {
+pub fn refusal(arguments: Str, exit_code: Int = 1) -> Text {
   result = run_command(arguments)
   expect result.exit_code == exit_code and result.stdout == ""
   result.stderr
