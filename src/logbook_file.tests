@@ -92,3 +92,48 @@ test "a power cut leaves the old logbook or the new, and the new once a save has
   Disk.restart(each(0..10))
   expect reopened() == with_days(2) or (not is_saved and reopened() == with_days(1))
 }
+
+// What the player might put in the logbook's place. `one_bit_off` is as long as the game's own.
+type Contents = backup | notes | empty | exact_copy | older_copy | one_bit_off
+
+type Step = save | copy_in(Contents) | move_in(Contents) | remove
+
+test "a save replaces only what the game last kept, whatever the player has done" (steps: [Step]) {
+  var (file, _) = open(".", "log")
+  var older = io.read("log"), kept = io.read("log"), saves = 0
+  var expected: List<u8>? = kept
+  for step in steps {
+    match step {
+      :save => {
+        saves += 1
+        logbook = with_days(saves % 3)
+        if expected is none or expected == kept {
+          file.save(logbook)
+          (older, kept, expected) = (kept, encode(logbook), encode(logbook))
+        } else {
+          expect file.save(logbook) fails io.Error { reason: :changed, .. }
+        }
+      }
+      :copy_in(what) | :move_in(what) => {
+        contents: List<u8> = match what {
+          :backup => encode(with_days(4))
+          :notes => "my notes".bytes
+          :empty => []
+          :exact_copy => kept
+          :older_copy => older
+          :one_bit_off => concat([kept[..kept.size - 1], [kept[kept.size - 1] ^ 1]])
+        }
+
+        if step is :move_in(_) { io.save("log", contents) } else { Fs.write_file("log", contents) }
+        expected = contents
+      }
+      :remove => {
+        io.remove("log")
+        expected = none
+      }
+    }
+
+    expect Fs.files.get("log") == expected
+    expect io.list_names(".").all(name => name == "log")
+  }
+}
