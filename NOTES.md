@@ -21,6 +21,8 @@ None.
 10. **Playing one range never changes another's day or record.**
 11. **A day in which I never tighten plays exactly as it did** before she had a ratchet.
 12. **An older logbook still opens,** with all of its records and unfinished days.
+13. **The game never overwrites a file that I put in its logbook's place,** unless it's an exact copy
+    of what the game last read or kept there, within the limits that README.md gives.
 
 ## Other rules
 - A ripple counts only where it ends a turn, so a fast one doesn't throw her as it passes.
@@ -70,7 +72,8 @@ None.
 - After keeping the logbook fails, the game tries again at each thing that would be kept, giving up a
   day included, and on quitting. A try that works keeps everything. If the one on quitting fails,
   the game says "Not saved" and why on standard error, and its exit code doesn't change.
-- If the logbook's file is removed during play, the next try puts it back. If another file has taken
-  its place, the game says "Not saved" and leaves that alone, unless it's a copy that isn't in use.
+- If the logbook's file is removed during play, the next try puts it back. If any other contents are
+  copied or moved there, the game says "Not saved" and leaves them alone. So it does for an exact
+  copy that another game is using.
 - A kept day that the range's rules can't replay is damage. From the logbook's page it's refused,
   and can be given up.

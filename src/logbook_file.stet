@@ -40,7 +40,12 @@ pub type Refusal = damaged | in_use | cant_open(io.Error)
 
 // The lock is on the file itself, so it keeps out a game that names it by another path, and the
 // system drops it when this game is killed.
-pub type LogbookFile { path: Path, locked: io.File }
+pub type LogbookFile {
+  path: Path,
+  locked: io.File,
+  // What this game last read or wrote there, which is all that it may replace.
+  kept: List<u8>,
+}
 
 // A missing logbook is made, along with the folder that it's in, so that there's a file to lock.
 pub fn open(folder: Path, path: Path) -> (LogbookFile, Logbook) fails Refusal {
@@ -50,26 +55,45 @@ pub fn open(folder: Path, path: Path) -> (LogbookFile, Logbook) fails Refusal {
     fail Refusal.cant_open(e)
   }
 
-  (file, contents) = {
+  file = {
     target = link_target(path)
     locked = lock_existing(target) else publish(target, encode(Logbook.new()), :nothing)
-    contents = locked.read_all()
-    (LogbookFile { path: target, locked }, contents)
+    kept = locked.read_all()
+    LogbookFile { path: target, locked, kept }
   } catch e {
     fail if e.reason is :busy | :exists { Refusal.in_use } else { Refusal.cant_open(e) }
   }
 
-  (file, decode(contents) else fail Refusal.damaged)
+  logbook = decode(file.kept) else fail Refusal.damaged
+  (file, logbook)
 }
 
 // Replaces the whole file. After a kill or a power cut, it has the old logbook or the new one.
 pub fn LogbookFile.save(edit self, logbook: Logbook) fails io.Error {
-  // If someone has put another file here, it's replaced only if it's a copy that no game is using.
-  other = if is_named(@locked, @path) { none } else { lock_existing(@path) }
-  if other is some(found) and found.read_all() != @locked.read_all() { fail found.error(:changed) }
-
-  @locked = publish(@path, encode(logbook), :writable)
+  _ = @is_in_place()
+  contents = encode(logbook)
+  @locked = publish(@path, contents, :writable)
+  @kept = contents
   io.sync_parent(@path)
+}
+
+// Returns false if the logbook is missing, and fails if anything else has taken its place. An exact
+// copy that no game is using becomes this game's file.
+fn LogbookFile.is_in_place(edit self) -> Bool {
+  if is_named(@locked, @path) {
+    // `cp` writes into the very file that the game has open.
+    if not holds(@locked, @kept) { fail io.error(@path, :changed) }
+  } else {
+    other = lock_existing(@path) else return false
+    if not holds(other, @kept) { fail io.error(@path, :changed) }
+    @locked = other
+  }
+
+  true
+}
+
+fn holds(file: io.File, contents: [u8]) -> Bool {
+  file.size() == contents.size and file.read_all() == contents
 }
 
 // A save replaces the file that a link leads to, and not the link. `stet check` warns that it
