@@ -1,6 +1,7 @@
 // These tests run the real main on a simulated machine, while the player changes its logbook's
 // file.
-import server/scenarios { HostProcess, read_file_bytes, remove_file, write_file }
+import io
+import server/scenarios { HostProcess, main_host, read_file_bytes, remove_file, write_file }
 import ./logbook_page { listed }
 import ./restart { first_game, kill, on_a_machine, press, quit, screen }
 import ./view { rig_east }
@@ -8,6 +9,11 @@ import ./view { rig_east }
 const log = "in/log"
 
 fn bytes_of(path: Str) -> List<u8> { read_file_bytes(path) else panic("{path} is missing") }
+
+// Changes the machine's files, as the player would from another shell.
+fn in_a_shell(commands: fn() fails io.Error) {
+  main_host().run_function(() => commands() catch e { panic("{e}") })
+}
 
 // Makes the file `backup`, whose only row is range 7 at 09:25, and returns its bytes.
 fn make_backup() -> List<u8> {
@@ -70,6 +76,26 @@ test "an exact copy is as good as the logbook itself" with scenarios {
     game = rigged_game()
     write_file(log, bytes_of(log))
     expect not press(game, " ").contains("Not saved")
+    kill(game)
+    expect_only_day(1, "08:45")
+  })
+}
+
+test "quitting puts back a logbook that was removed" with scenarios {
+  on_a_machine(() => {
+    game = rigged_game()
+    remove_file(log)
+    quit(game)
+    expect not says_not_saved_on_exit(game)
+    expect_only_day(1, "08:44")
+  })
+}
+
+test "a turn puts back a logbook whose folder was removed" with scenarios {
+  on_a_machine(() => {
+    game = rigged_game()
+    in_a_shell(() => io.remove_tree("in"))
+    expect press(game, " ").contains("08:45") and not game.terminal_output().contains("Not saved")
     kill(game)
     expect_only_day(1, "08:45")
   })
