@@ -1,5 +1,7 @@
 // These tests run the real main on a simulated machine, while the player changes its logbook's
 // file.
+import file_changes
+import file_details
 import io
 import server/scenarios { HostProcess, main_host, read_file_bytes, remove_file, write_file }
 import ./logbook_page { listed }
@@ -98,5 +100,108 @@ test "a turn puts back a logbook whose folder was removed" with scenarios {
     expect press(game, " ").contains("08:45") and not game.terminal_output().contains("Not saved")
     kill(game)
     expect_only_day(1, "08:45")
+  })
+}
+
+// What the player might do to `log`, and whether the game can go on keeping it.
+table Change    | is_kept: Bool {
+  nothing       | true
+  remove        | true
+  remove_folder | true
+  move_away     | true
+  copy_same     | true
+  move_same     | true
+  copy_backup   | false
+  move_backup   | false
+  swap_for_link | false
+}
+
+// Writes into the file that's there, as `cp` does.
+fn cp(from: Path, to: Path) { file_changes.create(to).add(io.read(from)) }
+
+fn Change.make(self) {
+  in_a_shell(() => {
+    cp(log, "same")
+    match self {
+      :nothing => {}
+      :remove => io.remove(log)
+      :remove_folder => io.remove_tree("in")
+      :move_away => io.rename("in", "away")
+      :copy_same => cp("same", log)
+      :move_same => io.rename("same", log)
+      :copy_backup => cp("backup", log)
+      :move_backup => io.rename("backup", log)
+      :swap_for_link => {
+        io.remove(log)
+        file_details.make_symlink("../same", log)
+      }
+    }
+  })
+}
+
+table WayOut | exit_code: Int {
+  q          | 0
+  ctrl_c     | 130
+  hang_up    | 129
+  interrupt  | 130
+  terminate  | 143
+}
+
+fn leave(game: HostProcess, way_out: WayOut) {
+  match way_out {
+    :q => game.type_text("q")
+    :ctrl_c => game.type_text("\x03")
+    :hang_up => game.signal(:hup)
+    :interrupt => game.signal(:int)
+    :terminate => game.signal(:term)
+  }
+
+  expect game.wait_for_exit(1s) == way_out.exit_code
+}
+
+// The logbook has all that she played, or else the game has said so and spared what's there.
+fn expect_kept_or_told(change: Change, plays_on: Bool, way_out: WayOut) {
+  _ = make_backup()
+  game = rigged_game()
+  change.make()
+  left_there = read_file_bytes(log)
+  if plays_on {
+    expect press(game, " ").contains("Not saved") == not change.is_kept
+  }
+
+  leave(game, way_out)
+  expect says_not_saved_on_exit(game) == not change.is_kept
+  if change.is_kept {
+    expect_only_day(1, if plays_on { "08:45" } else { "08:44" })
+  } else {
+    expect read_file_bytes(log) == left_there
+    if change is :swap_for_link { expect_only_day(1, "08:44") } else { expect_only_day(7, "09:25") }
+  }
+}
+
+test "however she quits, all that she played is kept or the game says Not saved" with scenarios {
+  set_time_limit(120s)
+  on_a_machine(() => expect_kept_or_told(each(Change.all), each(false, true), each(WayOut.all)))
+}
+
+test "that's so of a logbook that's a link, too" with scenarios {
+  set_time_limit(120s)
+  on_a_machine(() => {
+    in_a_shell(() => {
+      io.make_folders("in")
+      io.make_folders("sync")
+      file_details.make_symlink("../sync/logbook", log)
+    })
+
+    expect_kept_or_told(each(Change.all), each(false, true), :q)
+  })
+}
+
+test "quitting writes nothing if all is well" with scenarios {
+  on_a_machine(() => {
+    game = rigged_game()
+    before = main_host().edit_disk(disk => disk.changes_tried)
+    leave(game, each(WayOut.all))
+    expect main_host().edit_disk(disk => disk.changes_tried) == before
   })
 }
