@@ -23,6 +23,7 @@ None.
 12. **An older logbook still opens,** with all of its records and unfinished days.
 13. **The game never overwrites a file that I put in its logbook's place,** unless it's an exact copy
     of what the game last read or kept there, within the limits that README.md gives.
+14. **When I quit, the logbook holds all that I played,** or the game says "Not saved".
 
 ## Other rules
 - A ripple counts only where it ends a turn, so a fast one doesn't throw her as it passes.
@@ -72,8 +73,12 @@ None.
 - After keeping the logbook fails, the game tries again at each thing that would be kept, giving up a
   day included, and on quitting. A try that works keeps everything. If the one on quitting fails,
   the game says "Not saved" and why on standard error, and its exit code doesn't change.
-- If the logbook's file is removed during play, the next try puts it back. If any other contents are
-  copied or moved there, the game says "Not saved" and leaves them alone. So it does for an exact
-  copy that another game is using.
+- If the logbook is removed during play, the next try puts it back, with its folders. If any other
+  contents are copied or moved there, the game says "Not saved" and leaves them alone. So it does for
+  an exact copy that another game is using.
+- Quitting looks at the logbook as a turn would, by `q`, Ctrl-C or any signal that the game can answer.
+  If all is well, it writes nothing.
+- The logbook is whatever its path names now. If that was a link and the link is removed, a plain file
+  is put back in its place, and the file that it led to stays as it was last kept.
 - A kept day that the range's rules can't replay is damage. From the logbook's page it's refused,
   and can be given up.

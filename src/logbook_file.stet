@@ -41,7 +41,10 @@ pub type Refusal = damaged | in_use | cant_open(io.Error)
 // The lock is on the file itself, so it keeps out a game that names it by another path, and the
 // system drops it when this game is killed.
 pub type LogbookFile {
+  folder: Path,
   path: Path,
+  // Where `path` led at the start. A link to anywhere else isn't followed.
+  first_target: Path,
   locked: io.File,
   // What this game last read or wrote there, which is all that it may replace.
   kept: List<u8>,
@@ -49,17 +52,11 @@ pub type LogbookFile {
 
 // A missing logbook is made, along with the folder that it's in, so that there's a file to lock.
 pub fn open(folder: Path, path: Path) -> (LogbookFile, Logbook) fails Refusal {
-  {
-    if not io.exists(path) { io.make_folders(folder) }
-  } catch e {
-    fail Refusal.cant_open(e)
-  }
-
+  target = locate(folder, path) catch e { fail Refusal.cant_open(e) }
   file = {
-    target = link_target(path)
     locked = lock_existing(target) else publish(target, encode(Logbook.new()), :nothing)
     kept = locked.read_all()
-    LogbookFile { path: target, locked, kept }
+    LogbookFile { folder, path, first_target: target, locked, kept }
   } catch e {
     fail if e.reason is :busy | :exists { Refusal.in_use } else { Refusal.cant_open(e) }
   }
@@ -70,22 +67,36 @@ pub fn open(folder: Path, path: Path) -> (LogbookFile, Logbook) fails Refusal {
 
 // Replaces the whole file. After a kill or a power cut, it has the old logbook or the new one.
 pub fn LogbookFile.save(edit self, logbook: Logbook) fails io.Error {
-  _ = @is_in_place()
+  target = @target()
+  _ = @is_at(target)
   contents = encode(logbook)
-  @locked = publish(@path, contents, :writable)
+  @locked = publish(target, contents, :writable)
   @kept = contents
-  io.sync_parent(@path)
+  io.sync_parent(target)
+}
+
+// Looks at the file as a save does, but writes it only if it's gone.
+pub fn LogbookFile.save_if_missing(edit self, logbook: Logbook) fails io.Error {
+  if not @is_at(@target()) { @save(logbook) }
+}
+
+// The path is followed afresh at each try, since a link can be removed or replaced like any file.
+fn LogbookFile.target(self) -> Path {
+  target = locate(@folder, @path)
+  is_known = target.display() == @path.display() or target.display() == @first_target.display()
+  if not is_known { fail io.error(@path, :link) }
+  target
 }
 
 // Returns false if the logbook is missing, and fails if anything else has taken its place. An exact
 // copy that no game is using becomes this game's file.
-fn LogbookFile.is_in_place(edit self) -> Bool {
-  if is_named(@locked, @path) {
+fn LogbookFile.is_at(edit self, target: Path) -> Bool {
+  if is_named(@locked, target) {
     // `cp` writes into the very file that the game has open.
-    if not holds(@locked, @kept) { fail io.error(@path, :changed) }
+    if not holds(@locked, @kept) { fail io.error(target, :changed) }
   } else {
-    other = lock_existing(@path) else return false
-    if not holds(other, @kept) { fail io.error(@path, :changed) }
+    other = lock_existing(target) else return false
+    if not holds(other, @kept) { fail io.error(target, :changed) }
     @locked = other
   }
 
@@ -96,9 +107,11 @@ fn holds(file: io.File, contents: [u8]) -> Bool {
   file.size() == contents.size and file.read_all() == contents
 }
 
-// A save replaces the file that a link leads to, and not the link. `stet check` warns that it
-// can't trace this path. The limits still judge it as the game runs, by where it leads.
-fn link_target(path: Path) -> Path {
+// Returns the path to save to, once a missing logbook's folders have been made. A save replaces the
+// file that a link leads to, and not the link. `stet check` warns that it can't trace this path.
+// The limits still judge it as the game runs, by where it leads.
+fn locate(folder: Path, path: Path) -> Path {
+  if not io.exists(path) { io.make_folders(folder) }
   match Disk.save_target(path) {
     :same => path
     :other(target) => system.any_path(target)

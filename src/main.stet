@@ -82,6 +82,12 @@ fn keep_changes(edit app: App, edit file: LogbookFile?) {
   app.note_save(has_worked: true)
 }
 
+// Even if the last turn was kept, the file may have been removed or replaced since.
+fn keep_on_quitting(app: App, edit file: LogbookFile?) {
+  edit open = file else return
+  if app.saving is :done { open.save_if_missing(app.logbook) } else { open.save(app.logbook) }
+}
+
 // Takes over the terminal, runs the view until it ends, and then puts the terminal back. `ui.run`
 // won't do, since after a panic it would undo a turn that has been kept.
 fn run_on_screen(edit app: App, edit file: LogbookFile?) -> ui.Ending {
@@ -117,8 +123,8 @@ fn main() -> u8 {
   }
 
   exit_code = play(edit app, edit file)
-  if app.saving is not :done {
-    save(edit file, app.logbook) catch e { return io.report(exit_code, "highline: Not saved: {e}") }
+  keep_on_quitting(app, edit file) catch e {
+    return io.report(exit_code, "highline: Not saved: {e}")
   }
 
   exit_code
