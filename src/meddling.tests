@@ -3,6 +3,7 @@
 import file_changes
 import file_details
 import io
+import sim
 import server/scenarios { HostProcess, main_host, read_file_bytes, remove_file, write_file }
 import ./logbook_page { listed }
 import ./restart { first_game, kill, on_a_machine, press, quit, screen }
@@ -203,5 +204,31 @@ test "quitting writes nothing if all is well" with scenarios {
     before = main_host().edit_disk(disk => disk.changes_tried)
     leave(game, each(WayOut.all))
     expect main_host().edit_disk(disk => disk.changes_tried) == before
+  })
+}
+
+// More than a save makes.
+const most_operations = 40
+
+// Plays a turn, and calls `meddle` just before this file operation of its save, if it has so many.
+fn during_a_turn(game: HostProcess, operation: Int, meddle: concurrent fn()) -> Bool {
+  (_, meddled) = sim.pause_at_file_operation(operation, 1m, () => press(game, " "), _ => meddle())
+  if operation == most_operations { expect meddled is none }
+  meddled is not none
+}
+
+test "a logbook that's moved in at any point of a save stays" with scenarios {
+  set_time_limit(120s)
+  on_a_machine(() => {
+    _ = make_backup()
+    game = rigged_game()
+    operation = each(1..=most_operations)
+    if not during_a_turn(game, operation, () => in_a_shell(() => io.rename("backup", log))) {
+      return
+    }
+
+    expect press(game, " ").contains("Not saved")
+    quit(game)
+    expect_only_day(7, "09:25")
   })
 }
