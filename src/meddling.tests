@@ -232,3 +232,38 @@ test "a logbook that's moved in at any point of a save stays" with scenarios {
     expect_only_day(7, "09:25")
   })
 }
+
+test "a change at any point of a save comes to the same as one between turns" with scenarios {
+  set_time_limit(120s)
+  on_a_machine(() => {
+    backup = make_backup()
+    game = rigged_game()
+    change = each(Change.all.filter(change => change is not :nothing))
+    if not during_a_turn(game, each(1..=most_operations), () => change.make()) { return }
+
+    expect press(game, " ").contains("Not saved") == not change.is_kept
+    kill(game)
+    match change {
+      :copy_backup | :move_backup => expect bytes_of(log) == backup
+      :swap_for_link => expect bytes_of(log) == bytes_of("same")
+      else => expect_only_day(1, "08:46")
+    }
+  })
+}
+
+test "a logbook that arrives while a removed one is being put back stays" with scenarios {
+  set_time_limit(120s)
+  on_a_machine(() => {
+    backup = make_backup()
+    game = rigged_game()
+    remove_file(log)
+    is_moved = each(true, false)
+    restore = during_a_turn(game, each(1..=most_operations), () => in_a_shell(() => {
+      if is_moved { io.rename("backup", log) } else { cp("backup", log) }
+    }))
+
+    if restore {
+      expect press(game, " ").contains("Not saved") and bytes_of(log) == backup
+    }
+  })
+}
