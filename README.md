@@ -56,6 +56,19 @@ it is and exits with 1. If it can't be written during play, every screen says "N
 later try works. A release from before the ratchet takes a logbook for damaged while one of its
 unfinished days has a tightening in it.
 
+A logbook that's removed during play is put back, with its folders, at the next turn or on quitting.
+If you copy or move any other file into its place, the game says "Not saved" and leaves that alone,
+unless it's an exact copy. A file that arrives in the middle of a save is swapped out for an instant,
+and then swapped back. That has three limits:
+- On a disk or a system that can't swap two names, such as NFS or Windows, a save takes a last look
+  and then renames, and a file that arrives between the two is lost. If the disk has no hard links
+  either, that goes for making a missing logbook too.
+- If the game is killed, the power or the disk fails, or yet another file arrives in the instant that
+  yours is swapped out, it can be left beside the logbook under a hidden name that ends in `.saving~`.
+  Move it before you play on, since a later save removes it.
+- A program that opens the logbook before a save, and first changes it after that save, writes to a
+  file that's gone. `cp` empties the file as it opens it, which leaves only an instant for that.
+
 ## What's proved
 These are about the rules and the logbook, and hold unless the game crashes or hangs. The screen, the
 keys and the disk are only tested, and so are the numbers in the rules' tables, such as each speed.

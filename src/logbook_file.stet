@@ -2,8 +2,8 @@
 import bytes
 import crc
 import io
-import system { Disk, Overwrite }
-import unix { FileControl }
+import system { Disk }
+import ./draft { Draft, Held, holds }
 import ./logbook { Logbook }
 
 // The file has this line, a checksum of the rest, and then the logbook.
@@ -45,33 +45,35 @@ pub type LogbookFile {
   path: Path,
   // Where `path` led at the start. A link to anywhere else isn't followed.
   first_target: Path,
-  locked: io.File,
-  // What this game last read or wrote there, which is all that it may replace.
-  kept: List<u8>,
+  // All that this game may replace.
+  held: Held,
+  // A swap that a failing disk or a signal has cut short, with its draft's hidden name.
+  unsettled: (Draft, List<u8>)? = none,
 }
 
 // A missing logbook is made, along with the folder that it's in, so that there's a file to lock.
 pub fn open(folder: Path, path: Path) -> (LogbookFile, Logbook) fails Refusal {
   target = locate(folder, path) catch e { fail Refusal.cant_open(e) }
-  file = {
-    locked = lock_existing(target) else publish(target, encode(Logbook.new()), :nothing)
-    kept = locked.read_all()
-    LogbookFile { folder, path, first_target: target, locked, kept }
+  held = {
+    if lock_existing(target) is some(file) {
+      contents = file.read_all()
+      Held { file, contents }
+    } else {
+      create(target, Logbook.new())
+    }
   } catch e {
     fail if e.reason is :busy | :exists { Refusal.in_use } else { Refusal.cant_open(e) }
   }
 
-  logbook = decode(file.kept) else fail Refusal.damaged
-  (file, logbook)
+  logbook = decode(held.contents) else fail Refusal.damaged
+  (LogbookFile { folder, path, first_target: target, held }, logbook)
 }
 
 // Replaces the whole file. After a kill or a power cut, it has the old logbook or the new one.
 pub fn LogbookFile.save(edit self, logbook: Logbook) fails io.Error {
+  _ = @settle()
   target = @target()
-  _ = @is_at(target)
-  contents = encode(logbook)
-  @locked = publish(target, contents, :writable)
-  @kept = contents
+  if @is_at(target) { @replace(target, logbook) } else { @held = create(target, logbook) }
   io.sync_parent(target)
 }
 
@@ -91,20 +93,49 @@ fn LogbookFile.target(self) -> Path {
 // Returns false if the logbook is missing, and fails if anything else has taken its place. An exact
 // copy that no game is using becomes this game's file.
 fn LogbookFile.is_at(edit self, target: Path) -> Bool {
-  if is_named(@locked, target) {
-    // `cp` writes into the very file that the game has open.
-    if not holds(@locked, @kept) { fail io.error(target, :changed) }
+  if is_named(@held.file, target) {
+    if not @held.is_unchanged() { fail io.error(target, :changed) }
   } else {
     other = lock_existing(target) else return false
-    if not holds(other, @kept) { fail io.error(target, :changed) }
-    @locked = other
+    if not holds(other, @held.contents) { fail io.error(target, :changed) }
+    @held.file = other
   }
 
   true
 }
 
-fn holds(file: io.File, contents: [u8]) -> Bool {
-  file.size() == contents.size and file.read_all() == contents
+// Fails with `exists` if a file arrives meanwhile.
+fn create(target: Path, logbook: Logbook) -> Held {
+  Draft.write(target, encode(logbook), :nothing).publish()
+}
+
+// A file can arrive after any look, so the draft is swapped in, and what comes out is looked at.
+fn LogbookFile.replace(edit self, target: Path, logbook: Logbook) {
+  draft = Draft.write(target, encode(logbook), :writable)
+  swapped = {
+    // Writing takes most of a save's time, and on a disk that can't swap this look is the last.
+    if not @is_at(target) { fail io.error(target, :missing) }
+    draft.swap()
+  } catch e {
+    draft.discard()
+    fail e
+  }
+
+  if swapped is some(hidden_name) {
+    @unsettled = (draft, hidden_name)
+    if not @settle() { fail io.error(target, :changed) }
+  } else {
+    @held = draft.publish()
+  }
+}
+
+// Ends any swap that's under way, and returns whether its draft is now the logbook.
+fn LogbookFile.settle(edit self) -> Bool {
+  (draft, hidden_name) = @unsettled else return false
+  has_replaced = draft.settle(hidden_name, @held)
+  (settled, _) = @unsettled.take() else panic("it was there above")
+  if has_replaced { @held = take settled.held }
+  has_replaced
 }
 
 // Returns the path to save to, once a missing logbook's folders have been made. A save replaces the
@@ -135,36 +166,4 @@ fn lock_existing(path: Path) -> io.File? {
   // A game that has just saved has let go of this file, and holds the one that took its name.
   if not is_named(file, path) { fail file.error(:busy) }
   file
-}
-
-// Saves as `io.save` does, but locks the new file before it takes the name, and returns it. With
-// `io.save`, another game could get in between the save and the lock.
-fn publish(path: Path, contents: [u8], overwrite: Overwrite) -> io.File {
-  name = path.name() else fail io.error(path, :is_folder)
-  folder = match Disk.open_to_change(:path(path)) {
-    :ok(handle) => handle
-    :failed(reason) => fail io.error(path, reason)
-  }
-
-  draft = match Disk.draft(folder, name.bytes, overwrite, none) {
-    :ok(handle) => io.File.of(handle, path.display())
-    :failed(reason) => fail io.error(path, reason)
-  }
-
-  {
-    draft.lock(0s)
-    draft.add(contents)
-    draft.sync()
-    published = Disk.publish(draft.handle, even_if_canceled: true, stays_open: true)
-
-    // A failing disk may report an error, and have given it the name all the same.
-    if published is not :done and not is_named(draft, path) {
-      fail draft.error(if published is :failed(reason) { reason } else { :other })
-    }
-  } catch e {
-    _ = Disk.unlink(draft.handle)
-    fail e
-  }
-
-  draft
 }

@@ -80,6 +80,7 @@ test "a save puts back a logbook that was removed, but spares one that another g
 }
 
 test "a power cut leaves the old logbook or the new, and the new once a save has returned" {
+  Fs.supports_swaps = each(true, false)
   save_days(1)
   Disk.power_loss_after = each(0..10)
   is_saved = {
@@ -93,12 +94,27 @@ test "a power cut leaves the old logbook or the new, and the new once a save has
   expect reopened() == with_days(2) or (not is_saved and reopened() == with_days(1))
 }
 
+test "whichever calls of a save fail, the next save works, and no other game gets in" {
+  Fs.supports_swaps = each(true, false)
+  var (file, _) = open(".", "log")
+  good_calls = each(0..40)
+  Fs.failing_calls = each<List<Int>>([good_calls], [good_calls, 0, 0, 0])
+  file.save(with_days(1)) catch _ {}
+  if good_calls == 39 { expect Fs.failing_calls.size > 0 }
+  Fs.failing_calls = []
+
+  expect open(".", "log") fails Refusal.in_use
+  file.save(with_days(2))
+  expect decode(io.read("log")) == with_days(2) and io.list_names(".") == ["log"]
+}
+
 // What the player might put in the logbook's place. `one_bit_off` is as long as the game's own.
 type Contents = backup | notes | empty | exact_copy | older_copy | one_bit_off
 
 type Step = save | copy_in(Contents) | move_in(Contents) | remove
 
 test "a save replaces only what the game last kept, whatever the player has done" (steps: [Step]) {
+  Fs.supports_swaps = each(true, false)
   var (file, _) = open(".", "log")
   var older = io.read("log"), kept = io.read("log"), saves = 0
   var expected: List<u8>? = kept

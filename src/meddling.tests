@@ -4,14 +4,17 @@ import file_changes
 import file_details
 import io
 import sim
-import server/scenarios { HostProcess, main_host, read_file_bytes, remove_file, write_file }
+import server/scenarios { HostProcess, main_host, remove_file, write_file }
 import ./logbook_page { listed }
 import ./restart { first_game, kill, on_a_machine, press, quit, screen }
 import ./view { rig_east }
 
 const log = "in/log"
 
-fn bytes_of(path: Str) -> List<u8> { read_file_bytes(path) else panic("{path} is missing") }
+// Unlike `read_file_bytes`, this follows a link.
+fn bytes_of(path: Path) -> List<u8> {
+  main_host().run_function(() => io.read(path) catch e { panic("{e}") })
+}
 
 // Changes the machine's files, as the player would from another shell.
 fn in_a_shell(commands: fn() fails io.Error) {
@@ -165,7 +168,7 @@ fn expect_kept_or_told(change: Change, plays_on: Bool, way_out: WayOut) {
   _ = make_backup()
   game = rigged_game()
   change.make()
-  left_there = read_file_bytes(log)
+  left_there = if change.is_kept { none } else { some(bytes_of(log)) }
   if plays_on {
     expect press(game, " ").contains("Not saved") == not change.is_kept
   }
@@ -175,18 +178,16 @@ fn expect_kept_or_told(change: Change, plays_on: Bool, way_out: WayOut) {
   if change.is_kept {
     expect_only_day(1, if plays_on { "08:45" } else { "08:44" })
   } else {
-    expect read_file_bytes(log) == left_there
+    expect bytes_of(log) == left_there
     if change is :swap_for_link { expect_only_day(1, "08:44") } else { expect_only_day(7, "09:25") }
   }
 }
 
 test "however she quits, all that she played is kept or the game says Not saved" with scenarios {
-  set_time_limit(120s)
   on_a_machine(() => expect_kept_or_told(each(Change.all), each(false, true), each(WayOut.all)))
 }
 
 test "that's so of a logbook that's a link, too" with scenarios {
-  set_time_limit(120s)
   on_a_machine(() => {
     in_a_shell(() => {
       io.make_folders("in")
@@ -207,6 +208,8 @@ test "quitting writes nothing if all is well" with scenarios {
   })
 }
 
+fn expect_no_stray_file() { in_a_shell(() => expect io.list_names("in") == ["log"]) }
+
 // More than a save makes.
 const most_operations = 40
 
@@ -218,7 +221,6 @@ fn during_a_turn(game: HostProcess, operation: Int, meddle: concurrent fn()) -> 
 }
 
 test "a logbook that's moved in at any point of a save stays" with scenarios {
-  set_time_limit(120s)
   on_a_machine(() => {
     _ = make_backup()
     game = rigged_game()
@@ -234,7 +236,6 @@ test "a logbook that's moved in at any point of a save stays" with scenarios {
 }
 
 test "a change at any point of a save comes to the same as one between turns" with scenarios {
-  set_time_limit(120s)
   on_a_machine(() => {
     backup = make_backup()
     game = rigged_game()
@@ -248,11 +249,12 @@ test "a change at any point of a save comes to the same as one between turns" wi
       :swap_for_link => expect bytes_of(log) == bytes_of("same")
       else => expect_only_day(1, "08:46")
     }
+
+    expect_no_stray_file()
   })
 }
 
 test "a logbook that arrives while a removed one is being put back stays" with scenarios {
-  set_time_limit(120s)
   on_a_machine(() => {
     backup = make_backup()
     game = rigged_game()
@@ -265,5 +267,40 @@ test "a logbook that arrives while a removed one is being put back stays" with s
     if restore {
       expect press(game, " ").contains("Not saved") and bytes_of(log) == backup
     }
+  })
+}
+
+test "a logbook that's moved in stays, even if one of the next calls to the disk fails"
+    with scenarios {
+  on_a_machine(() => {
+    backup = make_backup()
+    game = rigged_game()
+    is_restored = during_a_turn(game, each(1..=most_operations), () => {
+      in_a_shell(() => io.rename("backup", log))
+      good_calls = each(0..8)
+      main_host().edit_disk(disk => { disk.failing_calls = [good_calls] })
+    })
+
+    if not is_restored { return }
+    main_host().edit_disk(disk => { disk.failing_calls = [] })
+    expect press(game, " ").contains("Not saved") and bytes_of(log) == backup
+  })
+}
+
+test "a signal at any point of a save loses neither her turn nor a file that's moved in"
+    with scenarios {
+  on_a_machine(() => {
+    backup = make_backup()
+    game = rigged_game()
+    is_restored = each(false, true)
+    is_stopped = during_a_turn(game, each(1..=most_operations), () => {
+      if is_restored { in_a_shell(() => io.rename("backup", log)) }
+      game.signal(:term)
+    })
+
+    if not is_stopped { return }
+    expect game.wait_for_exit(1s) == 143 and says_not_saved_on_exit(game) == is_restored
+    expect_no_stray_file()
+    if is_restored { expect bytes_of(log) == backup } else { expect_only_day(1, "08:45") }
   })
 }

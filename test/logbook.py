@@ -10,6 +10,8 @@ import struct
 import subprocess
 import termios
 import threading
+import time
+from pathlib import Path
 
 PROGRAM = os.environ["PROGRAM"]
 HOME = os.path.abspath("home")
@@ -102,6 +104,24 @@ def a_failed_write_is_made_up_for():
     game.kill()
 
 
+def a_file_that_arrives_in_a_run_of_saves_stays():
+    """The names are odd, since a swap has to spell the hidden name that's made from them."""
+    for index, name in enumerate(["log", "x" * 255, os.fsdecode(b"caf\xe9")] * 20):
+        log, backup = Path(f"race{index}", name), Path("backup")
+        backup.write_text("my notes")
+        game = Game("--seed", "1", "--logbook", log)
+        game.type_until("\r" + RIG_EAST + " ", "08:45")
+        os.write(game.keyboard, b" " * 30)
+        time.sleep(index / 10000)
+        if index % 2:
+            backup.rename(log)
+        else:
+            log.write_text("my notes")
+        game.type_until(" ", "Not saved")
+        game.kill()
+        assert log.read_text() == "my notes"
+
+
 def no_other_game_gets_in_between_saves():
     """The first game begins a day in each of 500 ranges, while others keep trying to start."""
     game = Game("--seed", "1", "--logbook", "long")
@@ -132,6 +152,7 @@ try:
     only_a_file_can_be_a_logbook()
     if hasattr(resource, "prlimit"):
         a_failed_write_is_made_up_for()
+    a_file_that_arrives_in_a_run_of_saves_stays()
     no_other_game_gets_in_between_saves()
 finally:
     for each in games:
