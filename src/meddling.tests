@@ -17,7 +17,7 @@ fn bytes_of(path: Path) -> List<u8> {
 }
 
 // Changes the machine's files, as the player would from another shell.
-fn in_a_shell(commands: fn() fails io.Error) {
+pub fn in_a_shell(commands: fn() fails io.Error) {
   main_host().run_function(() => commands() catch e { panic("{e}") })
 }
 
