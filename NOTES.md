@@ -68,6 +68,8 @@ None.
 - The story can be read up to the most books held in any one day, even one that was given up.
 - A missing logbook is made when the game starts, with any folders above it. One that the game may
   not write counts as one that can't be opened.
+- A folder that a link leads into is never made. While it's missing, the logbook can't be opened, and
+  a game that's running says "Not saved". A link's missing file is made if its folder is there.
 - A logbook that's damaged, can't be opened or is in use is left untouched, and the game exits with 1.
   A file of no bytes is damaged.
 - After keeping the logbook fails, the game tries again at each thing that would be kept, giving up a

@@ -8,6 +8,11 @@ import unix { FileControl, FileInfo, Metadata }
 // A file that this game has locked, and what the game last read or wrote there.
 pub data Held { file: io.File, contents: List<u8> }
 
+pub fn Held.read(take file: io.File) -> Held {
+  contents = file.read_all()
+  Held { file, contents }
+}
+
 // `cp` writes into the very file that the game has open, whatever its lock.
 pub fn Held.is_unchanged(self) -> Bool { holds(@file, @contents) }
 

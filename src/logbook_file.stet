@@ -2,7 +2,7 @@
 import bytes
 import crc
 import io
-import system { Disk }
+import system { Disk, Fs }
 import ./draft { Draft, Held, holds }
 import ./logbook { Logbook }
 
@@ -54,19 +54,24 @@ pub type LogbookFile {
 // A missing logbook is made, along with the folder that it's in, so that there's a file to lock.
 pub fn open(folder: Path, path: Path) -> (LogbookFile, Logbook) fails Refusal {
   target = locate(folder, path) catch e { fail Refusal.cant_open(e) }
-  held = {
-    if lock_existing(target) is some(file) {
-      contents = file.read_all()
-      Held { file, contents }
-    } else {
-      create(target, Logbook.new())
-    }
-  } catch e {
-    fail if e.reason is :busy | :exists { Refusal.in_use } else { Refusal.cant_open(e) }
+  held = hold_or_create(target) catch e {
+    fail if e.reason is :busy { Refusal.in_use } else { Refusal.cant_open(e) }
   }
 
   logbook = decode(held.contents) else fail Refusal.damaged
   (LogbookFile { folder, path, first_target: target, held }, logbook)
+}
+
+fn hold_or_create(target: Path) -> Held {
+  file = lock_existing(target) else {
+    return create(target, Logbook.new()) catch e {
+      // Only a lock shows that it's another game that has taken the name.
+      if e.reason is not :exists { fail e }
+      Held.read(lock_existing(target) else fail e)
+    }
+  }
+
+  Held.read(file)
 }
 
 // Replaces the whole file. After a kill or a power cut, it has the old logbook or the new one.
@@ -142,11 +147,29 @@ fn LogbookFile.settle(edit self) -> Bool {
 // file that a link leads to, and not the link. `stet check` warns that it can't trace this path.
 // The limits still judge it as the game runs, by where it leads.
 fn locate(folder: Path, path: Path) -> Path {
-  if not io.exists(path) { io.make_folders(folder) }
-  match Disk.save_target(path) {
-    :same => path
-    :other(target) => system.any_path(target)
+  found = io.stat_no_follow(path) else {
+    make_folders(folder, path)
+    return path
   }
+
+  if Disk.save_target(path) is :other(target) { return system.any_path(target) }
+  if found.kind is :link and io.stat(path) is none { fail link_to_nowhere(path) }
+  path
+}
+
+// The drive may only be unplugged, so the folder that a link leads into is never made.
+fn link_to_nowhere(link: Path) -> io.Error {
+  io.Error { path: "{link.display()} (a link into a missing folder)", reason: :missing }
+}
+
+fn make_folders(folder: Path, path: Path) {
+  // If `folder` is itself a link to nowhere, `io.make_folders` looks at it, which the limits deny.
+  is_taken = Fs.mkdir_above(:path(folder), folder.encoded().size, :default) is :failed(:exists)
+  if is_taken and Disk.open_to_change(:path(path)) is :failed(:missing) {
+    fail link_to_nowhere(folder)
+  }
+
+  io.make_folders(folder)
 }
 
 fn is_named(file: io.File, path: Path) -> Bool {

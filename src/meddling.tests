@@ -304,3 +304,23 @@ test "a signal at any point of a save loses neither her turn nor a file that's m
     if is_restored { expect bytes_of(log) == backup } else { expect_only_day(1, "08:45") }
   })
 }
+
+test "a logbook that arrives while the first is being made is opened, or else left alone"
+    with scenarios {
+  on_a_machine(() => {
+    backup = make_backup()
+    operation = each(1..=most_operations)
+    (game, restore) = sim.pause_at_file_operation(
+      operation,
+      1m,
+      () => restart.start("--logbook log"),
+      _ => in_a_shell(() => io.rename("backup", "log")),
+    )
+
+    if operation == most_operations { expect restore is none }
+    if restore is none { return }
+    is_opened = screen(game).contains("09:25")
+    quit(game)
+    expect says_not_saved_on_exit(game) == not is_opened and bytes_of("log") == backup
+  })
+}

@@ -188,6 +188,7 @@ test "a logbook that's damaged or can't be opened is refused, and left as it was
       write_file("log", contents)
       expect refusal("--logbook log").contains("damaged")
       expect refusal("--logbook log/inside").contains("can't be opened")
+      expect refusal("--logbook log/").contains("can't be opened")
       expect read_file_bytes("log") == some(contents)
     }
   })
