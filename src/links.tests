@@ -2,8 +2,8 @@
 import file_details
 import io
 import server/scenarios
-import ./meddling { in_a_shell }
-import ./restart { first_game, kill, on_a_machine, press, quit, refusal, screen, start }
+import ./meddling { in_a_shell, make_backup }
+import ./restart { at_home, first_game, kill, on_a_machine, press, quit, refusal, screen, start }
 import ./view { rig_east }
 
 test "a link into a missing folder can't be opened, until the folder is there" with scenarios {
@@ -85,5 +85,23 @@ test "nor is one made during play, and saving goes on once it's back" with scena
     expect not press(game, " ").contains("Not saved")
     kill(game)
     expect screen(start("--logbook {path}")).contains("08:45")
+  })
+}
+
+test "a link under the home folder is followed, and stays a link" with scenarios {
+  on_a_machine(() => {
+    _ = make_backup()
+    in_a_shell(() => {
+      io.make_folders("sync")
+      io.rename("backup", "sync/logbook")
+      io.make_folders("home/.local/share/highline")
+      file_details.make_symlink("/here/sync/logbook", at_home)
+    })
+
+    game = start()
+    expect screen(game).contains("09:25") and press(game, " ").contains("09:26")
+    quit(game)
+    in_a_shell(() => expect io.stat_no_follow(at_home)?.kind == :link)
+    expect screen(start("--logbook sync/logbook")).contains("09:26")
   })
 }

@@ -22,7 +22,7 @@ pub fn in_a_shell(commands: fn() fails io.Error) {
 }
 
 // Makes the file `backup`, whose only row is range 7 at 09:25, and returns its bytes.
-fn make_backup() -> List<u8> {
+pub fn make_backup() -> List<u8> {
   game = restart.start("--seed 7 --logbook backup")
   expect press(game, "\r" + rig_east + "b").contains("09:25")
   quit(game)

@@ -147,7 +147,7 @@ test "Ctrl-C quits at the question, and gives nothing up" with scenarios {
   })
 }
 
-const at_home = "home/.local/share/highline/logbook"
+pub const at_home = "home/.local/share/highline/logbook"
 
 test "the logbook is under the player's home, or where --logbook says, or nowhere" with scenarios {
   on_a_machine(() => {
