@@ -26,31 +26,45 @@ test "a link into a missing folder can't be opened, until the folder is there" w
 // The ways in which links can lead a logbook's path into the folder `drive/books`.
 type Route = relative | absolute | two_links | linked_folder | linked_folder_above
 
-// Returns the logbook's path.
-fn Route.make(self) -> Str {
-  in_a_shell(() => {
-    if self is :relative | :absolute | :two_links { io.make_folders("in") }
-    match self {
-      :relative => file_details.make_symlink("../drive/books/log", "in/log")
-      :absolute => file_details.make_symlink("/here/drive/books/log", "in/log")
-      :two_links => {
-        file_details.make_symlink("../between", "in/log")
-        file_details.make_symlink("drive/books/log", "between")
-      }
-      :linked_folder | :linked_folder_above => file_details.make_symlink("drive/books", "in")
+// Links the logbook `highline/logbook` under `top`, which is three folders deep.
+fn Route.make(self, top: Path) {
+  (folder, logbook): (Path, Path) = ("{top}/highline", "{top}/highline/logbook")
+  in_a_shell(() => match self {
+    :relative => make_link(logbook, to: "../../../../drive/books/logbook")
+    :absolute => make_link(logbook, to: "/here/drive/books/logbook")
+    :two_links => {
+      make_link(logbook, to: "between")
+      make_link("{folder}/between", to: "/here/drive/books/logbook")
     }
+    :linked_folder => make_link(folder, to: "/here/drive/books")
+    :linked_folder_above => make_link(top, to: "/here/drive/books")
   })
+}
 
-  if self is :linked_folder_above { "in/more/log" } else { "in/log" }
+fn make_link(at: Path, to: Path) {
+  io.make_folders(at.parent() else panic("it's in a folder"))
+  file_details.make_symlink(to, at)
+}
+
+// Tries each route from each place for a logbook, and returns the game's arguments.
+fn each_linked_logbook() -> Str {
+  (top, arguments) = each<(Path, Str)>(
+    ("a/b/c", "--logbook a/b/c/highline/logbook"),
+    ("home/.local/share", ""),
+    ("home/.local/share", "--logbook home/.local/share/highline/logbook"),
+  )
+
+  each(Route.all).make(top)
+  arguments
 }
 
 test "no folder that a link leads into is made at the start, and the game says what's wrong"
     with scenarios {
   on_a_machine(() => {
-    path = each(Route.all).make()
+    arguments = each_linked_logbook()
     has_mount_point = each(false, true)
     if has_mount_point { in_a_shell(() => io.make_folders("drive")) }
-    expect refusal("--logbook {path}").lines() is [line]
+    expect refusal(arguments).lines() is [line]
       and line.starts_with("highline: the logbook can't be opened")
       and line.ends_with("no such file or folder")
 
@@ -59,16 +73,16 @@ test "no folder that a link leads into is made at the start, and the game says w
       io.make_folders("drive/books")
     })
 
-    quit(first_game("--logbook {path}"))
+    quit(first_game(arguments))
     in_a_shell(() => expect io.list_names("drive/books").size == 1)
   })
 }
 
 test "nor is one made during play, and saving goes on once it's back" with scenarios {
   on_a_machine(() => {
-    path = each(Route.all).make()
+    arguments = each_linked_logbook()
     in_a_shell(() => io.make_folders("drive/books"))
-    game = first_game("--logbook {path}")
+    game = first_game(arguments)
     in_a_shell(() => io.rename("drive/books", "unplugged"))
     expect press(game, rig_east).contains("Not saved")
 
@@ -84,7 +98,7 @@ test "nor is one made during play, and saving goes on once it's back" with scena
 
     expect not press(game, " ").contains("Not saved")
     kill(game)
-    expect screen(start("--logbook {path}")).contains("08:45")
+    expect screen(start(arguments)).contains("08:45")
   })
 }
 
