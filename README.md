@@ -50,8 +50,9 @@ left, then fewest falls. `l` lists the ranges, last played first.
 | 1 to 5 | read that part of the story again, if she has held that many books in one day |
 | Esc | go back |
 
-It's kept in the file `~/.local/share/highline/logbook`, unless `--logbook` names another. One game
-can use it at a time. If it's in use, damaged or can't be opened, the game says which, leaves it as
+It's kept in the file `~/.local/share/highline/logbook`, unless `--logbook` names another. Either
+can be a link, which the game follows, though it never makes the folder that a link leads into. One
+game can use it at a time. If it's in use, damaged or can't be opened, the game says which, leaves it as
 it is and exits with 1. If it can't be written during play, every screen says "Not saved" until a
 later try works. A release from before the ratchet takes a logbook for damaged while one of its
 unfinished days has a tightening in it.

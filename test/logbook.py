@@ -82,6 +82,23 @@ def a_link_leads_to_the_same_logbook():
     game.kill()
 
 
+def a_link_at_home_is_followed_while_its_folder_is_there():
+    os.rename(LOGBOOK, "synced")
+    os.symlink(os.path.abspath("sync/logbook"), LOGBOOK)
+    [line] = refusal().splitlines()
+    assert "can't be opened" in line and not os.path.exists("sync")
+
+    os.renames("synced", "sync/logbook")
+    game = Game()
+    game.type_until(" ", "09:34")
+    assert "in use" in refusal("--logbook", "sync/logbook") and os.path.islink(LOGBOOK)
+    game.kill()
+
+    game = Game("--logbook", "sync/logbook")
+    assert "09:34" in game.first_screen
+    game.kill()
+
+
 def only_a_file_can_be_a_logbook():
     os.mkfifo("pipe")
     for path in ["pipe", "home", "/dev/null"]:
@@ -149,6 +166,7 @@ def no_other_game_gets_in_between_saves():
 try:
     a_kill_loses_nothing_that_was_shown()
     a_link_leads_to_the_same_logbook()
+    a_link_at_home_is_followed_while_its_folder_is_there()
     only_a_file_can_be_a_logbook()
     if hasattr(resource, "prlimit"):
         a_failed_write_is_made_up_for()
