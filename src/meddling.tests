@@ -254,6 +254,30 @@ test "a change at any point of a save comes to the same as one between turns" wi
   })
 }
 
+test "a disk that can't swap still spares what arrives as the new file is written" with scenarios {
+  on_a_machine(() => {
+    backup = make_backup()
+    main_host().edit_disk(disk => { disk.supports_swaps = false })
+    game = rigged_game()
+    change = each(Change.copy_backup, :move_backup, :swap_for_link)
+    (_, is_made) = sim.pause_at_file_operation(
+      each(1..=most_operations),
+      1m,
+      () => press(game, " "),
+      _ => {
+        has_empty_draft =
+          main_host().edit_disk(disk => disk.files.any((_, bytes) => bytes.is_empty()))
+        if has_empty_draft { change.make() }
+        has_empty_draft
+      },
+    )
+
+    if is_made != true { return }
+    expect press(game, " ").contains("Not saved")
+    expect bytes_of(log) == if change is :swap_for_link { bytes_of("same") } else { backup }
+  })
+}
+
 test "a logbook that arrives while a removed one is being put back stays" with scenarios {
   on_a_machine(() => {
     backup = make_backup()
