@@ -62,14 +62,14 @@ fn Draft.look_up(self, name: [u8]) -> Metadata? {
   }
 }
 
-fn Draft.is_in_place(self) -> Bool { @held.is_described_by(@look_up(@name)) }
+fn Draft.has_name(self, name: [u8]) -> Bool { @held.is_described_by(@look_up(name)) }
 
 // Gives it the name by a rename, which destroys whatever its `overwrite` allows, unseen.
 pub fn Draft.publish(take self) -> Held {
   published = Disk.publish(@held.file.handle, even_if_canceled: true, stays_open: true)
 
   // A failing disk may report an error, and have given it the name all the same.
-  if published is not :done and not (@is_in_place() catch _ { false }) {
+  if published is not :done and not (@has_name(@name) catch _ { false }) {
     @discard()
     fail io.error(@path, if published is :failed(reason) { reason } else { :other })
   }
@@ -83,9 +83,10 @@ pub fn Draft.swap(self) -> List<u8>? {
   :ok(real_path) = FileInfo.real_path_of(@held.file.handle) else return none
   hidden_name = system.raw_name_bytes(try real_path.cut_last('/').1)
   match FileControl.swap_in(@folder, hidden_name, @folder, @name) {
-    // After `other`, only a look can tell whether they were swapped.
-    :done | :failed(:other) => hidden_name
+    :done => hidden_name
     :unsupported => none
+    // A failing disk may report an error, and have swapped them all the same.
+    :failed(:other) if not (@has_name(hidden_name) catch _ { false }) => hidden_name
     // A rename won't do here. `denied` can mean that a link has arrived, which it would replace.
     :failed(reason) => fail io.error(@path, reason)
   }
@@ -95,7 +96,7 @@ pub fn Draft.swap(self) -> List<u8>? {
 // displaced gets its name back. If this fails, call it again before the next draft is written,
 // since that would remove what has the hidden name.
 pub fn Draft.settle(self, hidden_name: [u8], expected: Held) -> Bool {
-  displaced = @look_up(hidden_name) else return @is_in_place()
+  displaced = @look_up(hidden_name) else return @has_name(@name)
   if expected.is_described_by(displaced) and expected.is_unchanged() {
     _ = FileControl.remove_in(@folder, hidden_name)
     return true
@@ -103,7 +104,7 @@ pub fn Draft.settle(self, hidden_name: [u8], expected: Held) -> Bool {
 
   if not @held.is_described_by(displaced) {
     // What the player has done to the path since then stands.
-    if not (@is_in_place() and @held.is_unchanged()) { return false }
+    if not (@has_name(@name) and @held.is_unchanged()) { return false }
     swapped = FileControl.swap_in(@folder, hidden_name, @folder, @name)
     if swapped is not :done {
       fail io.error(@path, if swapped is :failed(reason) { reason } else { :unsupported })
@@ -112,6 +113,8 @@ pub fn Draft.settle(self, hidden_name: [u8], expected: Held) -> Bool {
 
   // A power cut mustn't keep the removal of the hidden name, and lose the swap back.
   io.sync_parent(@path)
-  @discard()
+
+  // The player may have copied a file into the draft, in the instant that it had the name.
+  if @held.is_unchanged() { @discard() }
   false
 }

@@ -1,4 +1,5 @@
 import system { FakeDisk }
+import unix { FileControl }
 import ./logbook { play }
 
 with Fs, Disk, FileInfo, FileControl = FakeDisk.new()
@@ -92,6 +93,13 @@ test "a power cut leaves the old logbook or the new, and the new once a save has
 
   Disk.restart(each(0..10))
   expect reopened() == with_days(2) or (not is_saved and reopened() == with_days(1))
+}
+
+test "a swap that fails is reported as the disk's fault, and leaves the old logbook" {
+  var (file, _) = open(".", "log")
+  FileControl.swap_in.answer_next(:failed(:other))
+  expect file.save(with_days(1)) fails io.Error { reason: :other, .. }
+  expect decode(io.read("log")) == Logbook.new() and io.list_names(".") == ["log"]
 }
 
 test "whichever calls of a save fail, the next save works, and no other game gets in" {
