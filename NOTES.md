@@ -68,18 +68,18 @@ None.
 - The story can be read up to the most books held in any one day, even one that was given up.
 - A missing logbook is made when the game starts, with any folders above it. One that the game may
   not write counts as one that can't be opened.
-- A folder that a link leads into is never made. While it's missing, the logbook can't be opened, and
-  a game that's running says "Not saved". A link's missing file is made if its folder is there.
+- While the folder that a link leads into is missing, the logbook can't be opened, and a game that's
+  running says "Not saved". A link's missing file is made if its folder is there.
 - A logbook that's damaged, can't be opened or is in use is left untouched, and the game exits with 1.
   A file of no bytes is damaged.
 - After keeping the logbook fails, the game tries again at each thing that would be kept, giving up a
   day included, and on quitting. A try that works keeps everything. If the one on quitting fails,
   the game says "Not saved" and why on standard error, and its exit code doesn't change.
-- If the logbook is removed during play, the next try puts it back, with its folders. If any other
-  contents are copied or moved there, the game says "Not saved" and leaves them alone. So it does for
-  an exact copy that another game is using.
+- An exact copy in the logbook's place is left alone, with "Not saved", while another game is using it.
+- A logbook that's removed, or replaced by an exact copy, in the middle of a save may say "Not saved"
+  until the next try.
 - Quitting looks at the logbook as a turn would, by `q`, Ctrl-C or any signal that the game can answer.
-  If all is well, it writes nothing.
+  If all is well, it writes nothing. If not, and it can't put that right, it says "Not saved".
 - The logbook is whatever its path names now. If that was a link and the link is removed, a plain file
   is put back in its place, and the file that it led to stays as it was last kept.
 - A kept day that the range's rules can't replay is damage. From the logbook's page it's refused,

@@ -50,12 +50,15 @@ left, then fewest falls. `l` lists the ranges, last played first.
 | 1 to 5 | read that part of the story again, if she has held that many books in one day |
 | Esc | go back |
 
-It's kept in the file `~/.local/share/highline/logbook`, unless `--logbook` names another. Either
-can be a link, which the game follows, though it never makes the folder that a link leads into. One
-game can use it at a time. If it's in use, damaged or can't be opened, the game says which, leaves it as
+It's kept in the file `~/.local/share/highline/logbook`, unless `--logbook` names another. Either can
+be a link, which the game follows, though it never makes the folder that a link leads into. One game
+can use it at a time. If it's in use, damaged or can't be opened, the game says which, leaves it as
 it is and exits with 1. If it can't be written during play, every screen says "Not saved" until a
 later try works. A release from before the ratchet takes a logbook for damaged while one of its
 unfinished days has a tightening in it.
+- A writable logbook in a read-only folder opens, and then says "Not saved".
+- One that's swapped for a link during play says "Not saved" too.
+- A hard link parts from the logbook at the first save.
 
 A logbook that's removed during play is put back, with its folders, at the next turn or on quitting.
 If you copy or move any other file into its place, the game says "Not saved" and leaves that alone,
@@ -144,6 +147,9 @@ keys and the disk are only tested, and so are the numbers in the rules' tables, 
   Tests run the real `main` through kills, power cuts and a full or failing disk.
 - That a second game is kept out, even in the middle of a save, and that a logbook that's refused is
   left untouched.
+- That a file that's put in the logbook's place is left alone, that a removed logbook is put back, and
+  that on quitting it holds all that was played or the game says "Not saved". Tests copy, move and
+  remove it between turns and before each step of a save. Also where links lead.
 - The logbook's page, the order of its rows, which range opens at the start or with `n`, which parts
   of the story show, and what the ending says of the best day.
 - That logbooks from earlier releases still open with the same days, and that the search for a route
