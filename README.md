@@ -68,8 +68,8 @@ and then swapped back. That has three limits:
   and then renames, and a file that arrives between the two is lost. If the disk has no hard links
   either, that goes for making a missing logbook too.
 - If the game is killed, the power or the disk fails, or yet another file arrives in the instant that
-  yours is swapped out, it can be left beside the logbook under a hidden name that ends in `.saving~`.
-  Move it before you play on, since a later save removes it.
+  yours is swapped out, a file of yours can be left beside the logbook, under a hidden name that ends
+  in `.saving~`. Move it before you play on, since a later save removes it.
 - A program that opens the logbook before a save, and first changes it after that save, writes to a
   file that's gone. `cp` empties the file as it opens it, which leaves only an instant for that.
 
