@@ -29,6 +29,9 @@ It needs a UTF-8 terminal of at least 80 by 24, and looks best in full color.
 | f | lean forward | +2 to +3 | |
 | t | tighten | -1 to +1 | makes a slack line firm or a firm one tight, and leaves her standing |
 
+The day runs from 08:00 to 19:00. A line that she has walked stays up, and a pulley crosses it either
+way. She leans along the line: forward into a crest, and back out of a dip.
+
 A turn costs a minute of daylight, tightening 20 and a fall 45. The rows under the line give its
 height for the next four turns, gusts included, but not the ripples of steps that she has yet to
 take. The cells that she could reach are shaded. `x` turns back, `l` opens the logbook, `?` shows
