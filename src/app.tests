@@ -1,6 +1,6 @@
 import bytes
 import ./expedition
-import ./players
+import ./helpers/players
 
 // A game that begins on this line, whether or not a range has its like.
 pub fn app_on(take crossing: Crossing) -> App {

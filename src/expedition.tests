@@ -1,5 +1,5 @@
 import ./crossing
-import ./players { Player }
+import ./helpers/players { Player }
 import ./range { neighbors }
 
 fn Expedition.set_out(edit self, to: SpireId, tension: Tension) {

@@ -2,9 +2,9 @@
 import file_details
 import io
 import server/scenarios
+import ./helpers/keystrokes { rig_east }
 import ./meddling { in_a_shell, make_backup }
 import ./restart { at_home, first_game, kill, on_a_machine, press, quit, refusal, screen, start }
-import ./view { rig_east }
 
 test "a link into a missing folder can't be opened, until the folder is there" with scenarios {
   on_a_machine(() => {

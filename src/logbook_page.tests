@@ -1,17 +1,17 @@
 // These tests type into the real view.
 import extra/term_ui as ui
 import ./app { App }
+import ./helpers/keystrokes { down, escape, fall_until_night, rig_east, right, up, walk_to_anvil }
+import ./helpers/screens { listed, top_row }
+import ./helpers/typing { render, type_and_rest, type_into }
 import ./logbook { play }
-import ./view { down, right, rig_east, type_into, up, walk_to_anvil, words_in }
 
-const escape = "\x1b"
-
-// The rows of the list that are on the screen, with one space between their words.
-pub fn listed(screen: Str) -> List<Text> {
-  screen.lines()[3..19].filter(row => row.contains("Range")).map(row => words_in(row))
+// Range 1, with the book on Anvil found and the logbook open.
+fn after_one_book() -> App {
+  var app = App.new(1)
+  _ = type_into(edit app, rig_east + walk_to_anvil + "\rl")
+  app
 }
-
-fn top_row(screen: Str) -> Text { words_in(screen.lines()[0]) }
 
 test "the logbook lists ranges last played first, and opens one where its day stood" {
   var app = App.new(1)
@@ -32,12 +32,11 @@ test "the logbook lists ranges last played first, and opens one where its day st
 }
 
 test "l opens the logbook from any screen, and Esc goes back to it with nothing changed" {
-  night = rig_east + "b ".repeat(14)
+  night = rig_east + fall_until_night
   keys = each("?", right, right + "\r" + right, rig_east, rig_east + walk_to_anvil, night)
   var app = App.new(1)
-  _ = type_into(edit app, keys)
-  while app.glide is not none { app.advance_glide() }
-  (before, rows) = (type_into(edit app, ""), copy app.logbook.rows)
+  before = type_and_rest(edit app, keys)
+  rows = copy app.logbook.rows
   expect before.contains("l logbook")
 
   expect top_row(type_into(edit app, "l" + up + right + down + "bfxrl")).starts_with("Logbook")
@@ -56,7 +55,7 @@ test "n skips the ranges that have rows, at the ending too, and a finished range
   var app = App.new(2)
   _ = type_into(edit app, rig_east)
   app = App.new(1, app.logbook)
-  _ = type_into(edit app, rig_east + "b ".repeat(14) + each("n", "ln"))
+  _ = type_into(edit app, rig_east + fall_until_night + each("n", "ln"))
   expect app.seed == 3
 
   expect listed(type_into(edit app, "l"))[0]
@@ -95,13 +94,6 @@ test "a day that can't be replayed isn't opened, and can be given up" {
   expect app.seed == 2 and app.day.daylight == 660
 }
 
-// Range 1, with the book on Anvil found and the logbook open.
-fn after_one_book() -> App {
-  var app = App.new(1)
-  _ = type_into(edit app, rig_east + walk_to_anvil + "\rl")
-  app
-}
-
 test "g asks first, and any key but y only cancels" {
   var app = after_one_book()
   before = type_into(edit app, "")
@@ -115,7 +107,7 @@ test "g asks first, and any key but y only cancels" {
 test "q quits at the question, and gives nothing up" {
   var app = after_one_book(), session = ui.Session.new((80, 24))
   session.send_keys("gq")
-  _ = session.render((edit provider) => with ui.View = edit provider { view.show(edit app) })
+  _ = render(edit session, edit app)
   expect session.has_quit() and app.logbook.row(1).days == 0
 }
 

@@ -5,9 +5,9 @@ import file_details
 import io
 import sim
 import server/scenarios { HostProcess, main_host, remove_file, write_file }
-import ./logbook_page { listed }
+import ./helpers/keystrokes { rig_east }
+import ./helpers/screens { listed }
 import ./restart { first_game, kill, on_a_machine, press, quit, screen }
-import ./view { rig_east }
 
 const log = "in/log"
 

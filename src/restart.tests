@@ -5,9 +5,10 @@ import server/scenarios {
   HostProcess, becomes_true, power_loss, read_file_bytes, run_command, set_disk_fault,
   start_command, wait, write_file,
 }
-import ./logbook_page { listed }
+import ./helpers/keystrokes { down, falls, rig_east, right, up }
+import ./helpers/screens { listed, top_row, words_in }
+import ./helpers/typing { keys_to_win }
 import ./main
-import ./view { down, keys_to_win, right, rig_east, up, words_in }
 
 pub fn on_a_machine(scene: fn()) {
   scenarios.run(main.main, autostart: false, settings: ["HOME=home"], scene)
@@ -254,7 +255,7 @@ test "whatever fails as she plays, the day is kept at least as far as the screen
   on_a_machine(() => {
     // This leaves her three turns from dusk.
     game = first_game()
-    game.type_text(rig_east + "b ".repeat(12))
+    game.type_text(rig_east + falls(12))
     expect becomes_true(10s, () => screen(game).contains("17:56"))
 
     var safe_turns = 0
@@ -294,7 +295,7 @@ fn start_from(base64: Str) -> HostProcess {
 test "an old logbook still opens, and its day is still the same day" with scenarios {
   on_a_machine(() => {
     game = start_from(first_release)
-    expect words_in(screen(game).lines()[0]).starts_with("To Splinter, firm: 2 a turn 10:47")
+    expect top_row(screen(game)).starts_with("To Splinter, firm: 2 a turn 10:47")
     expect words_in(screen(game).lines()[14]) == "next -1 · -2 -1 -2 · · ·"
     expect listed(press(game, "l"))
       == ["› Range 1 1 day 0 books, 0h 00m left, 14 falls 10:47, 1 book"]

@@ -1,30 +1,48 @@
-// A Session runs the view with no terminal.
+// These tests type into the real view. A walk's frames, the ratchet and the logbook's page have
+// files of their own.
 import ./course { Course }
-import ./line { Cell, Tension }
-import ./players { Player, next_spire }
-import ./route
-
-pub const up = "\x1b[A"
-pub const down = "\x1b[B"
-pub const right = "\x1b[C"
-pub const left = "\x1b[D"
-
-// Returns the text on the screen after these keys are typed.
-pub fn type_into(edit app: App, keys: Str, size: (Int, Int) = (80, 24)) -> Text {
-  var session = ui.Session.new(size)
-  session.send_keys(keys)
-  frame = session.render((edit provider) => with ui.View = edit provider { show(edit app) })
-  frame.text()
+import ./helpers/keystrokes {
+  down, fall_until_night, key_for, key_toward, left, rides, rig_east, right, up, walk_to_anvil,
 }
+import ./helpers/players { Player, next_spire }
+import ./helpers/screens { top_row, words_in }
+import ./helpers/typing { end_glide, keys_to_win, render, type_into, type_leg }
+import ./line { Cell }
+import ./route
 
 // Range 1, on a firm line east from the trailhead.
 fn on_a_line() -> App {
   var app = App.new(1)
-  _ = type_into(edit app, right + "\r\r")
+  _ = type_into(edit app, rig_east)
   app
 }
 
 fn App.walking(self) -> crossing.Crossing { (@day.walk else panic("she isn't on a line")).crossing }
+
+// What stands on each spire, in the order of their numbers.
+fn marks_on(map: Str) -> List<Text> {
+  List.filled_by(12, spire => {
+    row = map.lines()[2 + spire / 4 * 6].pad_end(80).char_list()
+    "{row[10 + spire % 4 * 20]}"
+  })
+}
+
+// Plays a whole day by keys. Returns the screen of each book, and then the last screen.
+fn play_by_keys(edit app: App, player: Player) -> List<Text> {
+  var screens = List<Text>()
+  while app.screen() is not :ending {
+    keys: Text = match app.screen() {
+      :map => key_toward(app.day.spire, next_spire(app.day)) + "\r"
+      :line => key_for(player.choose_move(app.walking()))
+      else => "\r"
+    }
+
+    screen = type_into(edit app, keys)
+    if app.screen() is :book | :ending { screens.push(screen) }
+  }
+
+  screens
+}
 
 test "each key makes its move" {
   (keys, pose) = each((right, Move.step), (down, Move.crouch), (down + up, Move.wait))
@@ -37,7 +55,7 @@ test "the ripples glide for a moment, and then a fall shows her below the line" 
   var app = on_a_line(), session = ui.Session.new((80, 24)), pictures = List<Text>()
   session.send_keys(right + "b")
   for _ in 0..8 {
-    frame = session.render((edit provider) => with ui.View = edit provider { show(edit app) })
+    frame = render(edit session, edit app)
     pictures.push(frame.text())
     session.advance(frame_time)
   }
@@ -104,14 +122,6 @@ test "the map gives the width and wind of the gap that she has picked" {
   }
 }
 
-// What stands on each spire, in the order of their numbers.
-fn marks_on(map: Str) -> List<Text> {
-  List.filled_by(12, spire => {
-    row = map.lines()[2 + spire / 4 * 6].pad_end(80).char_list()
-    "{row[10 + spire % 4 * 20]}"
-  })
-}
-
 test "the map marks her, the books that she knows of or has found, and the next to look for" {
   set_time_limit(120s)
   var app = App.new(u32(each(0..3))), stood_on: List<Int> = [4]
@@ -168,9 +178,6 @@ test "the line is rigged with the anchors and tension that were chosen" {
   expect line.cells.size == length and line.tension is :slack and app.day.daylight == 660 - minutes
 }
 
-// The words of a row, with one space between them.
-pub fn words_in(row: Str) -> Text { row.words().list().join(" ") }
-
 test "a plan shows the heights that she then meets, if the air is still" {
   var app = App.new(1)
   (near, far, tension) = (each(0..2), each(0..2), each(0..3))
@@ -212,7 +219,7 @@ test "the top row shows the line's speed, and the time that rigging, a turn and 
     (right, "tight: 4 a turn 09:38 ━━━━━━━━━━─ 9h 22m left"),
   )
   screen = type_into(edit app, right + "\r" + up + keys + "\r b")
-  expect words_in(screen.lines()[0]) == "To Anvil, {heading} books 0/5"
+  expect top_row(screen) == "To Anvil, {heading} books 0/5"
 }
 
 test "a walked line is crossed by its pulley, with nothing to rig" {
@@ -232,41 +239,6 @@ test "Esc leaves a plan, at no cost" {
   expect app.screen() is :map and app.day.daylight == 660
 }
 
-pub table key_for(move: Move) -> Str {
-  :step         => right
-  :wait         => up
-  :crouch       => down
-  :lean_back    => "b"
-  :lean_forward => "f"
-  :tighten      => "t"
-}
-
-fn key_toward(from: Int, to: Int) -> Str {
-  match to - from {
-    1 => right
-    -1 => left
-    4 => down
-    else => up
-  }
-}
-
-// Plays a whole day by keys. Returns the screen of each book, and then the last screen.
-fn play_by_keys(edit app: App, player: Player) -> List<Text> {
-  var screens = List<Text>()
-  while app.screen() is not :ending {
-    keys: Text = match app.screen() {
-      :map => key_toward(app.day.spire, next_spire(app.day)) + "\r"
-      :line => key_for(player.choose_move(app.walking()))
-      else => "\r"
-    }
-
-    screen = type_into(edit app, keys)
-    if app.screen() is :book | :ending { screens.push(screen) }
-  }
-
-  screens
-}
-
 test "a day that's played well shows five books and a good ending" {
   set_time_limit(120s)
   var app = App.new(2)
@@ -280,37 +252,6 @@ test "a day that's played well shows five books and a good ending" {
   expect app.seed == 3 and app.day.range == App.new(3).day.range and app.screen() is :map
 }
 
-// The keys that move a plan's choice from one item of a row to another.
-fn keys_to_choose<T: Equal>(row: [T], from: T, to: T) -> Text {
-  (some(start), some(end)) = (row.find(from), row.find(to)) else panic("both are in the row")
-  right.repeat((end - start).floor_mod(row.size))
-}
-
-// Returns the keys that it typed.
-fn type_leg(edit app: App, leg: route.Leg) -> ignorable Text {
-  set_out = key_toward(app.day.spire, leg.to) + "\r"
-  _ = type_into(edit app, set_out)
-  plan = app.plan else return set_out
-  choices = [
-    keys_to_choose(plan.near_choices, plan.rig.near, leg.rig.near),
-    keys_to_choose(plan.far_choices, plan.rig.far, leg.rig.far),
-    keys_to_choose(Tension.all, plan.rig.tension, leg.rig.tension),
-  ]
-  moves = leg.moves.map(move => key_for(move)).join("")
-  cross = choices.join(down) + "\r" + moves
-  _ = type_into(edit app, cross)
-  close = if app.screen() is :book { "\r" } else { "" }
-  _ = type_into(edit app, close)
-  set_out + cross + close
-}
-
-// These leave the fifth book open.
-pub fn keys_to_win(seed: u32) -> Text {
-  var app = App.new(seed), keys = ""
-  for leg in Course.new(seed).route { keys.add(type_leg(edit app, leg)) }
-  keys.trim_suffix("\r")
-}
-
 test "a range's route can be typed in, and wins" (seed: u32) {
   set_time_limit(120s)
   var app = App.new(seed)
@@ -320,7 +261,7 @@ test "a range's route can be typed in, and wins" (seed: u32) {
 
 test "a day of falls ends at dusk, and can be tried again" {
   var app = on_a_line()
-  screen = type_into(edit app, "b ".repeat(20))
+  screen = type_into(edit app, fall_until_night)
   expect screen.contains("Night falls") and screen.contains("19:00") and app.day.falls == 14
 
   _ = type_into(edit app, "r")
@@ -332,7 +273,7 @@ test "the ending gives the day's tallies" {
   var app = App.new(2)
   legs = Course.new(2).route
   for leg in legs[..2] { type_leg(edit app, leg) }
-  keys = key_toward(app.day.spire, legs[2].to) + "\r\r" + "b ".repeat(20)
+  keys = key_toward(app.day.spire, legs[2].to) + "\r\r" + fall_until_night
   rows = type_into(edit app, keys).lines()[11..=14].map(row => words_in(row))
   (canceled, falls) = (app.day.ripples_canceled, app.day.falls)
   expect 2 < canceled < falls  // No row could pass for another.
@@ -343,13 +284,13 @@ test "the ending gives the day's tallies" {
 test "no keys break the game, or turn the clock back" (seed: u32, choices: List<u8>) {
   set_time_limit(120s)
   var app = App.new(seed), session = ui.Session.new((80, 24))
-  _ = session.render((edit provider) => with ui.View = edit provider { show(edit app) })
+  _ = render(edit session, edit app)
   for choice in choices.first_items(60) {
     (seed_before, daylight, was_over) = (app.seed, app.day.daylight, app.day.is_over())
     was_asked = app.screen() is :question
     events = session.active_events()
     session.send_event(events[choice % events.size])
-    _ = session.render((edit provider) => with ui.View = edit provider { show(edit app) })
+    _ = render(edit session, edit app)
     expect was_over or was_asked or app.seed != seed_before or app.day.daylight <= daylight
   }
 }
@@ -361,20 +302,10 @@ test "? shows the instructions, where no key plays a turn" {
   expect app.walking().at == 0 and app.day.falls == 0
 }
 
-pub const rig_east = right + "\r\r"
-
-// From the start of range 1's line east, these find the book on Anvil in nine turns.
-pub const walk_to_anvil = right.repeat(6) + up + right.repeat(2)
-
-// From Anvil, to and fro.
-pub fn rides(count: Size) -> Text {
-  List.filled_by(count, ride => if ride % 2 == 0 { left + "\r" } else { right + "\r" }).join("")
-}
-
 test "the ending says that a day is a new best, or else gives the best" {
   set_time_limit(120s)
   var app = App.new(1)
-  expect type_into(edit app, rig_east + ("b" + up).repeat(14)).contains("A new best")
+  expect type_into(edit app, rig_east + fall_until_night).contains("A new best")
   expect app.day.books_found.is_empty() and app.day.falls == 14
 
   one_book = "r" + rig_east + walk_to_anvil + "\r" + rides(61)
@@ -395,7 +326,7 @@ test "at each turn of a win, the day that's taken up from the logbook looks just
   for leg in Course.new(app.seed).route {
     type_leg(edit app, route.Leg { ..leg, moves: [] })
     for move in leg.moves {
-      while app.glide is not none { app.advance_glide() }
+      end_glide(edit app)
       expect draw(App.new(app.seed, app.logbook)).frame.text() == draw(app).frame.text()
       app.play(move)
     }
@@ -420,7 +351,7 @@ test "a win with more daylight left is a new best, even with more falls" {
 
 test "every screen says Not saved after a failure, and hides nothing for it" {
   found = rig_east + walk_to_anvil
-  night = rig_east + "b ".repeat(14)
+  night = rig_east + fall_until_night
   keys = each("?", "", right + "\r", rig_east, found, night, "l", found + "lg", found + "l1")
   var app = App.new(1)
   before = type_into(edit app, keys)

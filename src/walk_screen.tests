@@ -4,9 +4,11 @@ import extra/term_ui as ui
 import extra/tui { Frame }
 import ./app { app_on }
 import ./crossing { Crossing, Move }
+import ./helpers/keystrokes { key_for }
+import ./helpers/screens { words_in }
+import ./helpers/typing { render, type_into }
 import ./line { Tension }
 import ./stage { Ink }
-import ./view { key_for, words_in }
 import ./wind { Gust, Sky }
 
 // The shortest and the longest line that can be rigged, and those between.
@@ -166,8 +168,7 @@ fn watch(take crossing: Crossing, picks: [u8]) -> List<Text> {
   var app = app_on(crossing), session = ui.Session.new((80, 24)), screens = List<Text>()
   for pick in picks {
     loop {
-      frame =
-        session.render((edit provider) => with ui.View = edit provider { view.show(edit app) })
+      frame = render(edit session, edit app)
       if app.screen() is not :line { return screens }
 
       picture = Picture.of(frame)
@@ -231,10 +232,10 @@ test "every frame tells the truth as she tightens a lively line, and then again"
 
 test "the screen warns of a fall that only tightening would bring" {
   var app = app_on(crossing.thrown_by_tightening())
-  rows = view.type_into(edit app, "").lines().map(row => words_in(row))
+  rows = type_into(edit app, "").lines().map(row => words_in(row))
   expect rows[14].starts_with("next · ") and rows[19].ends_with("✗ +2 falls")
 
-  screen = view.type_into(edit app, "t")
+  screen = type_into(edit app, "t")
   expect screen.contains("A crest of 2 throws her") and screen.contains("tight: 4 a turn")
   expect screen.contains("08:45") and screen.contains("climb back")
 }
@@ -246,5 +247,5 @@ test "a fall is blamed on the height that threw her" {
     ([:lean_forward], "She leans on nothing"),
   )
   var app = app_on(Crossing.new(9, :slack, Sky.new(:still, 0)))
-  expect view.type_into(edit app, moves.map(move => key_for(move)).join("")).contains(blame)
+  expect type_into(edit app, moves.map(move => key_for(move)).join("")).contains(blame)
 }

@@ -1,9 +1,9 @@
 // Players for the tests, from thoughtless to expert.
-import ./crossing { Crossing, Move }
-import ./expedition { Expedition, fall_minutes, turn_minutes }
-import ./line { Tension }
-import ./range { Range, SpireId, distance, neighbors }
-import ./rigging { Gap, Rig }
+import ../crossing { Crossing, Move }
+import ../expedition { Expedition, fall_minutes, turn_minutes }
+import ../line { Tension }
+import ../range { Range, SpireId, distance, neighbors }
+import ../rigging { Gap, Rig }
 
 pub type Player =
   | reckless  // always steps
