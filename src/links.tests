@@ -3,8 +3,10 @@ import file_details
 import io
 import server/scenarios
 import ./helpers/keystrokes { rig_east }
-import ./meddling { in_a_shell, make_backup }
-import ./restart { at_home, first_game, kill, on_a_machine, press, quit, refusal, screen, start }
+import ./helpers/machine {
+  at_home, first_game, in_a_shell, kill, make_backup, on_a_machine, press, quit, refusal, screen,
+  start,
+}
 
 test "a link into a missing folder can't be opened, until the folder is there" with scenarios {
   on_a_machine(() => {

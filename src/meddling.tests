@@ -6,28 +6,12 @@ import io
 import sim
 import server/scenarios { HostProcess, main_host, remove_file, write_file }
 import ./helpers/keystrokes { rig_east }
+import ./helpers/machine {
+  bytes_of, first_game, in_a_shell, kill, make_backup, on_a_machine, press, quit, screen, start,
+}
 import ./helpers/screens { listed }
-import ./restart { first_game, kill, on_a_machine, press, quit, screen }
 
 const log = "in/log"
-
-// Unlike `read_file_bytes`, this follows a link.
-fn bytes_of(path: Path) -> List<u8> {
-  main_host().run_function(() => io.read(path) catch e { panic("{e}") })
-}
-
-// Changes the machine's files, as the player would from another shell.
-pub fn in_a_shell(commands: fn() fails io.Error) {
-  main_host().run_function(() => commands() catch e { panic("{e}") })
-}
-
-// Makes the file `backup`, whose only row is range 7 at 09:25, and returns its bytes.
-pub fn make_backup() -> List<u8> {
-  game = restart.start("--seed 7 --logbook backup")
-  expect press(game, "\r" + rig_east + "b").contains("09:25")
-  quit(game)
-  bytes_of("backup")
-}
 
 // Range 1 at 08:44, kept in `log`.
 fn rigged_game() -> HostProcess {
@@ -38,7 +22,7 @@ fn rigged_game() -> HostProcess {
 
 // Opens `log` again, and expects it to have just this unfinished day.
 fn expect_only_day(seed: Int, clock: Str) {
-  game = restart.start("--logbook {log}")
+  game = start("--logbook {log}")
   expect screen(game).contains(clock)
   expect listed(press(game, "l")) == ["› Range {seed} 0 days no best {clock}, 0 books"]
 }
@@ -337,7 +321,7 @@ test "a logbook that arrives while the first is being made is opened, or else le
     (game, restore) = sim.pause_at_file_operation(
       operation,
       1m,
-      () => restart.start("--logbook log"),
+      () => start("--logbook log"),
       _ => in_a_shell(() => io.rename("backup", "log")),
     )
 

@@ -1,54 +1,23 @@
 // These tests run the real main on a simulated machine, and stop it and start it again.
 import codec
-import extra/tui
 import server/scenarios {
-  HostProcess, becomes_true, power_loss, read_file_bytes, run_command, set_disk_fault,
-  start_command, wait, write_file,
+  HostProcess, becomes_true, power_loss, read_file_bytes, set_disk_fault, write_file,
 }
 import ./helpers/keystrokes { down, falls, rig_east, right, up }
+import ./helpers/machine {
+  at_home, first_game, kill, on_a_machine, press, quit, refusal, screen, start,
+}
 import ./helpers/screens { listed, top_row, words_in }
 import ./helpers/typing { keys_to_win }
-import ./main
 
-pub fn on_a_machine(scene: fn()) {
-  scenarios.run(main.main, autostart: false, settings: ["HOME=home"], scene)
+fn gust_in(shown: Str, turns: Int, arrow: Str) -> Bool {
+  row = shown.lines()[5 - turns]
+  row.contains(arrow) and row.contains("{turns}")
 }
 
-pub fn screen(game: HostProcess) -> Text {
-  var pane = tui.Pane.new(80, 24, 0)
-  _ = pane.push(game.terminal_output().bytes)
-  pane.frame(0).text()
-}
-
-// Returns the screen once it's at rest.
-pub fn press(game: HostProcess, keys: Str) -> Text {
-  game.type_text(keys)
-  wait(1s)
-  screen(game)
-}
-
-pub fn start(arguments: Str = "") -> HostProcess {
-  game = start_command(arguments, has_terminal: true)
-  wait(1s)
-  game
-}
-
-// Range 1 with an empty logbook, and the instructions closed.
-pub fn first_game(arguments: Str = "") -> HostProcess {
-  game = start("--seed 1 {arguments}".trim())
-  expect screen(game).contains("H I G H L I N E") and screen(game).contains("Logbook")
-  _ = press(game, "\r")
-  game
-}
-
-pub fn quit(game: HostProcess) {
-  game.type_text("q")
-  expect game.wait_for_exit(1s) == 0
-}
-
-pub fn kill(game: HostProcess) {
-  game.signal(:kill)
-  _ = game.wait_for_exit(1s)
+fn start_from(base64: Str) -> HostProcess {
+  write_file("log", codec.from_base64(base64.replace("\n", "")) else panic("it's base64"))
+  start("--logbook log")
 }
 
 test "a day goes on after q, and a kill doesn't undo a fall" with scenarios {
@@ -91,11 +60,6 @@ test "after Ctrl-C, the gusts come just as in a game that never stopped" with sc
     expect thrown == press(unbroken, up) and thrown.contains("09:34")
     expect thrown.contains("A crest of 2 throws her")
   })
-}
-
-fn gust_in(shown: Str, turns: Int, arrow: Str) -> Bool {
-  row = shown.lines()[5 - turns]
-  row.contains(arrow) and row.contains("{turns}")
 }
 
 test "with no seed, it opens the unfinished day that was last played, not the last opened"
@@ -148,8 +112,6 @@ test "Ctrl-C quits at the question, and gives nothing up" with scenarios {
   })
 }
 
-pub const at_home = "home/.local/share/highline/logbook"
-
 test "the logbook is under the player's home, or where --logbook says, or nowhere" with scenarios {
   on_a_machine(() => {
     (arguments, kept_at) =
@@ -163,13 +125,6 @@ test "the logbook is under the player's home, or where --logbook says, or nowher
 
     expect screen(start(arguments)).contains("08:44") == (kept_at != "")
   })
-}
-
-// Runs a game that doesn't get to start, and returns what it said.
-pub fn refusal(arguments: Str, exit_code: Int = 1) -> Text {
-  result = run_command(arguments)
-  expect result.exit_code == exit_code and result.stdout == ""
-  result.stderr
 }
 
 test "--logbook with --no-logbook is a usage error" with scenarios {
@@ -286,11 +241,6 @@ const first_release = """
   3cH9zQTCu94Ig/wDFqV0yMC8/cC8/cDatcCOrMK73gCD/AMWpXTIwLz9wLz9wNq1wV8YwI7FwV8YwI7FwV8YwI7FwV8Y
   wI7FwV8YwI7FwV8YwMTr
   """
-
-fn start_from(base64: Str) -> HostProcess {
-  write_file("log", codec.from_base64(base64.replace("\n", "")) else panic("it's base64"))
-  start("--logbook log")
-}
 
 test "an old logbook still opens, and its day is still the same day" with scenarios {
   on_a_machine(() => {
