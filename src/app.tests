@@ -9,7 +9,7 @@ pub fn app_on(take crossing: Crossing) -> App {
 
 test "a kept day is refused if its acts aren't allowed, or don't come to its score" {
   var kept = Logbook.new()
-  for act in each(diary.walk_to_anvil(), diary.walk_to_anvil()[1..]) {
+  for act in each(diary.acts_to_anvil(), diary.acts_to_anvil()[1..]) {
     _ = kept.record(1, act, expedition.day_with(1, 600, 0))
   }
 
@@ -30,7 +30,8 @@ type Step =
   | give_up(u8)
   | restart
 
-// The ticket's rules, kept plainly. It holds each day itself, and never replays one.
+// The rules under "The logbook" in README.md, kept plainly: each range's unfinished day, count of
+// days and best, and the order of the rows. It holds each day itself, and never replays one.
 type Model {
   unfinished: Map<u32, Expedition> = Map(),
   ended: List<(u32, Score)> = [],

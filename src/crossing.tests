@@ -12,6 +12,13 @@ fn Crossing.ripple_count(self) -> Int {
   @line.cells.sum(cell => cell.onward.abs() + cell.homeward.abs())
 }
 
+// From the fourth cell, a ripple has four cells to run, to turn at the anchor and reach her.
+pub fn thrown_by_tightening() -> Crossing {
+  var crossing = after(9, :firm, [])
+  crossing.line.push(3, -2)
+  crossing
+}
+
 test "a step sends a dip toward each end" {
   crossing = after(9, :slack, [:step, :wait])
   expect crossing.at == 1 and crossing.ripple_count() == 2
@@ -128,13 +135,6 @@ test "she can tighten from any stance, a notch at a time, and then step at once"
   }
 
   expect not crossing.allows(:tighten)
-}
-
-// From the fourth cell, a ripple has four cells to run, to turn at the anchor and reach her.
-pub fn thrown_by_tightening() -> Crossing {
-  var crossing = after(9, :firm, [])
-  crossing.line.push(3, -2)
-  crossing
 }
 
 test "tightening meets the ripples at their new speed, and a fall leaves the line tightened" {

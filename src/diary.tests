@@ -1,12 +1,12 @@
 // In range 1, this takes 44 minutes.
-fn rig_east() -> Act {
+fn east_rig_act() -> Act {
   spires = Range.new(1).spires
   :rig(5, Rig { near: spires[4].anchors[0], far: spires[5].anchors[0], tension: :firm })
 }
 
 // These find the book on Anvil at 08:53.
-pub fn walk_to_anvil() -> List<Act> {
-  [rig_east()] + List.filled(6, Act.move(:step)) + [:move(:wait), :move(:step), :move(:step)]
+pub fn acts_to_anvil() -> List<Act> {
+  [east_rig_act()] + List.filled(6, Act.move(:step)) + [:move(:wait), :move(:step), :move(:step)]
 }
 
 fn replayed(acts: [Act]) -> Replay {
@@ -14,17 +14,17 @@ fn replayed(acts: [Act]) -> Replay {
 }
 
 test "a replay makes each kind of act" {
-  on_anvil = replayed(walk_to_anvil())
+  on_anvil = replayed(acts_to_anvil())
   expect on_anvil.day.books_found == [5] and on_anvil.day.daylight == 660 - 53
   expect on_anvil.last_turn?.outcome == some(:arrived)
 
-  ridden_back = replayed(walk_to_anvil() + [:ride_pulley(4)]).day
+  ridden_back = replayed(acts_to_anvil() + [:ride_pulley(4)]).day
   expect ridden_back.spire == 4 and ridden_back.daylight == 660 - 63
 
-  tightened = replayed([rig_east(), :move(:tighten)]).day
+  tightened = replayed([east_rig_act(), :move(:tighten)]).day
   expect tightened.walk?.crossing.line.tension == some(:tight) and tightened.daylight == 660 - 64
 
-  turned_back = replayed([rig_east(), :move(:lean_back), :retreat]).day
+  turned_back = replayed([east_rig_act(), :move(:lean_back), :retreat]).day
   expect turned_back.walk is none and turned_back.falls == 1 and turned_back.daylight == 660 - 99
 }
 
@@ -33,11 +33,11 @@ test "a replay refuses what the rules don't allow" {
     [:move(:wait)],
     [:retreat],
     [:ride_pulley(5)],
-    [rig_east(), rig_east()],
-    [rig_east(), :move(:crouch), :move(:step)],
-    [rig_east(), :move(:tighten), :move(:tighten)],
-    [rig_east(), :move(:lean_back), :move(:tighten)],
-    walk_to_anvil() + [:ride_pulley(4), rig_east()],
+    [east_rig_act(), east_rig_act()],
+    [east_rig_act(), :move(:crouch), :move(:step)],
+    [east_rig_act(), :move(:tighten), :move(:tighten)],
+    [east_rig_act(), :move(:lean_back), :move(:tighten)],
+    acts_to_anvil() + [:ride_pulley(4), east_rig_act()],
   )
   expect replay(Range.new(1), acts) is none
 }

@@ -21,6 +21,17 @@ fn at_first_book(seed: Int) -> Expedition {
   day
 }
 
+// A day that begins on this line, whether or not a range has its like.
+pub fn day_on(take crossing: Crossing) -> Expedition {
+  Expedition { ..Expedition.new(Range.new(1)), walk: Walk { to: 5, crossing } }
+}
+
+// A day in range 1 that stands at this score, whether or not any play could reach it.
+pub fn day_with(books: Size, daylight: Int, falls: Int) -> Expedition {
+  day = Expedition.new(Range.new(1))
+  Expedition { ..day, books_found: day.range.books[..books], daylight, falls }
+}
+
 test "rigging, turns, falls and a retreat each cost their daylight" {
   var day = Expedition.new(Range.new(1))
   day.set_out(5, :slack)
@@ -106,15 +117,4 @@ test "planning usually wins a new range, and holding the step key seldom does" {
   set_time_limit(120s)
   expect wins(:careful, 100) >= 90
   expect wins(:reckless, 100) <= 25
-}
-
-// A day that begins on this line, whether or not a range has its like.
-pub fn day_on(take crossing: Crossing) -> Expedition {
-  Expedition { ..Expedition.new(Range.new(1)), walk: Walk { to: 5, crossing } }
-}
-
-// A day in range 1 that stands at this score, whether or not any play could reach it.
-pub fn day_with(books: Size, daylight: Int, falls: Int) -> Expedition {
-  day = Expedition.new(Range.new(1))
-  Expedition { ..day, books_found: day.range.books[..books], daylight, falls }
 }

@@ -80,7 +80,8 @@ test "no folder that a link leads into is made at the start, and the game says w
   })
 }
 
-test "nor is one made during play, and saving goes on once it's back" with scenarios {
+test "no folder that a link leads into is made during play, and saving goes on once it's back"
+    with scenarios {
   on_a_machine(() => {
     arguments = each_linked_logbook()
     in_a_shell(() => io.make_folders("drive/books"))

@@ -5,7 +5,9 @@ pub fn play(edit logbook: Logbook, seed: u32, books: Size, daylight: Int, falls:
   logbook.record(seed, :move(:wait), day_with(books, daylight, falls))
 }
 
-fn Logbook.listed(self) -> List<u32> { List.filled_by(@rows.size, place => @range_at(place)) }
+fn Logbook.seeds_in_order(self) -> List<u32> {
+  List.filled_by(@rows.size, place => @range_at(place))
+}
 
 test "a day's acts are kept until it ends, and then it's counted" {
   var logbook = Logbook.new()
@@ -41,7 +43,7 @@ test "a day that's given up counts once, is never a best, and keeps its books re
   _ = play(edit logbook, 1, 4, 300)
   for seed in [1, 1, 2] { logbook.give_up(u32(seed)) }
   expect logbook.row(1) == Row { days: 2, best: Score { books: 0, daylight: 0, falls: 0 } }
-  expect logbook.listed() == [1]
+  expect logbook.seeds_in_order() == [1]
 
   _ = play(edit logbook, 1, 1, 500)
   expect logbook.most_books == 4
@@ -51,11 +53,11 @@ test "ranges are listed last played first, and giving up isn't playing" {
   var logbook = Logbook.new()
   expect logbook.last_unfinished() is none
   for seed in [1, 2, 3, 4, 2] { _ = play(edit logbook, u32(seed), 0, 600) }
-  expect logbook.listed() == [2, 4, 3, 1] and logbook.last_unfinished() == 2
+  expect logbook.seeds_in_order() == [2, 4, 3, 1] and logbook.last_unfinished() == 2
 
   logbook.give_up(4)
   _ = play(edit logbook, 2, 0, 0)
-  expect logbook.listed() == [2, 4, 3, 1] and logbook.last_unfinished() == 3
+  expect logbook.seeds_in_order() == [2, 4, 3, 1] and logbook.last_unfinished() == 3
 }
 
 test "the next range skips those that have rows, and wraps" {

@@ -171,7 +171,8 @@ test "however she quits, all that she played is kept or the game says Not saved"
   on_a_machine(() => expect_kept_or_told(each(Change.all), each(false, true), each(WayOut.all)))
 }
 
-test "that's so of a logbook that's a link, too" with scenarios {
+test "on quitting, a linked logbook has all that she played or the game says Not saved"
+    with scenarios {
   on_a_machine(() => {
     in_a_shell(() => {
       io.make_folders("in")
