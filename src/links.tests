@@ -122,3 +122,44 @@ test "a link under the home folder is followed, and stays a link" with scenarios
     expect screen(start("--logbook sync/logbook")).contains("09:26")
   })
 }
+
+test "a link that's removed during play is put back as a plain file, and its own file stays"
+    with scenarios {
+  on_a_machine(() => {
+    in_a_shell(() => {
+      io.make_folders("sync")
+      file_details.make_symlink("sync/logbook", "link")
+    })
+
+    game = first_game("--logbook link")
+    _ = press(game, rig_east)
+    in_a_shell(() => io.remove("link"))
+    _ = press(game, " ")
+    quit(game)
+    expect not game.terminal_output().contains("Not saved")
+    in_a_shell(() => expect io.stat_no_follow("link")?.kind == :file)
+    expect screen(start("--logbook link")).contains("08:45")
+    expect screen(start("--logbook sync/logbook")).contains("08:44")
+  })
+}
+
+test "a hard link is in use until the first save, which parts it and keeps the mode"
+    with scenarios {
+  on_a_machine(() => {
+    first = first_game("--logbook a")
+    _ = press(first, rig_east)
+    quit(first)
+    in_a_shell(() => {
+      file_details.make_hard_link("a", "b")
+      file_details.chmod("a", 0o640)
+    })
+
+    game = start("--logbook a")
+    expect refusal("--logbook b").contains("in use")
+    _ = press(game, " ")
+    quit(game)
+    in_a_shell(() => expect file_details.metadata("a", follow: false)?.mode == 0o640)
+    expect screen(start("--logbook a")).contains("08:45")
+    expect screen(start("--logbook b")).contains("08:44")
+  })
+}

@@ -134,6 +134,14 @@ test "--logbook with --no-logbook is a usage error" with scenarios {
   })
 }
 
+test "without HOME, the game starts only if it's told where the logbook is, or to keep none"
+    with scenarios {
+  on_a_machine(settings: [], () => {
+    expect refusal("") == "highline: the logbook can't be opened, since HOME isn't set\n"
+    quit(first_game(each("--logbook log", "--no-logbook")))
+  })
+}
+
 test "a logbook that's damaged or can't be opened is refused, and left as it was" with scenarios {
   on_a_machine(() => {
     game = first_game("--logbook log")

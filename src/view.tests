@@ -2,13 +2,15 @@
 // files of their own.
 import ./course { Course }
 import ./helpers/keystrokes {
-  down, fall_until_night, key_for, key_toward, left, rides, rig_east, right, up, walk_to_anvil,
+  down, escape, fall_until_night, falls, key_for, key_toward, left, rides, rig_east, right, up,
+  walk_to_anvil,
 }
 import ./helpers/players { Player, next_spire }
 import ./helpers/screens { top_row, words_in }
 import ./helpers/typing { end_glide, keys_to_win, render, type_into, type_leg }
 import ./line { Cell }
 import ./route
+import ./stage { Ink }
 
 // Range 1, on a firm line east from the trailhead.
 fn on_a_line() -> App {
@@ -26,6 +28,8 @@ fn marks_on(map: Str) -> List<Text> {
     "{row[10 + spire % 4 * 20]}"
   })
 }
+
+fn tallies_on(ending: Str) -> List<Text> { ending.lines()[11..=14].map(row => words_in(row)) }
 
 // Plays a whole day by keys. Returns the screen of each book, and then the last screen.
 fn play_by_keys(edit app: App, player: Player) -> List<Text> {
@@ -84,6 +88,18 @@ test "the screen shows the ripples, and what each move would come to" {
   expect lines[12].trim() == "now → +1       -1"
   expect words_in(lines[22]) == "✓ +1 cancels ✓ 0 ✓ 0 ✗ 0 falls ✗ 0 falls"
   expect type_into(edit app, right).contains("her step cancels a crest")
+}
+
+test "a wait rides out a small ripple, and a crouch soaks it up" {
+  (key, message, ripples) = each(
+    (up, "She rides out a small ripple.", "now →    +1       -1"),
+    (down, "She crouches, and her knees soak up the ripple.", "now →             -1"),
+  )
+  var app = App.new(1)
+  rig_slack = right + "\r" + up + left + "\r"
+  screen = type_into(edit app, rig_slack + right + up + up + key)
+  expect top_row(screen).contains("08:30") and screen.contains(message)
+  expect screen.lines()[12].trim() == ripples
 }
 
 test "the instructions don't promise a cancel for a +1 that's the sum of two ripples" {
@@ -178,6 +194,20 @@ test "the line is rigged with the anchors and tension that were chosen" {
   expect line.cells.size == length and line.tension is :slack and app.day.daylight == 660 - minutes
 }
 
+test "a plan says how many cells a gust catches, unless the air is still" {
+  var app = App.new(1)
+  expect type_into(edit app, up + "\r")
+    .contains("44 minutes to rig. The line has 8 cells, and gusts catch 3 of them.")
+  expect type_into(edit app, up + right)
+    .contains("52 minutes to rig. The line has 8 cells, and gusts catch 2 of them.")
+  expect type_into(edit app, right)
+    .contains("26 minutes to rig. The line has 8 cells, and gusts catch 4 of them.")
+
+  _ = type_into(edit app, escape)
+  plan_east = type_into(edit app, right + "\r")
+  expect plan_east.contains("44 minutes to rig") and not plan_east.contains("gust")
+}
+
 test "a plan shows the heights that she then meets, if the air is still" {
   var app = App.new(1)
   (near, far, tension) = (each(0..2), each(0..2), each(0..3))
@@ -268,17 +298,43 @@ test "a day of falls ends at dusk, and can be tried again" {
   expect app.seed == 1 and app.day.daylight == 660 and app.day.falls == 0 and app.screen() is :map
 }
 
+test "if night falls as she rigs, the line has to wait" {
+  var app = App.new(1)
+  map = type_into(edit app, rig_east + falls(12) + "bx")
+  expect app.screen() is :map and top_row(map).contains("18:51")
+
+  screen = type_into(edit app, rig_east)
+  expect screen.contains("Night falls.") and screen.contains("The line to Anvil will have to wait.")
+  expect tallies_on(screen)
+    == ["Summit books 0", "Lines walked 0", "Ripples canceled 0", "Falls 13"]
+}
+
+test "the daylight that's left turns from gold to red in its last hour and a half" {
+  (count, time_left, ink) = each((51, "1h 37m left", Ink.gold), (52, "1h 27m left", Ink.bad))
+  var app = App.new(1), session = ui.Session.new((80, 24))
+  session.send_keys(rig_east + walk_to_anvil + "\r" + rides(count))
+  runs = render(edit session, edit app).runs()[0]
+  expect runs.first_where(run => run.text.contains(time_left))?.style.color == some(ink.color)
+}
+
+test "if night falls on a summit, she beds down there" {
+  var app = App.new(1)
+  screen = type_into(edit app, rig_east + walk_to_anvil + "\r" + rides(61))
+  expect screen.contains("She beds down on Widow, under the stars.")
+  expect tallies_on(screen) == ["Summit books 1", "Lines walked 1", "Ripples canceled 2", "Falls 0"]
+}
+
 test "the ending gives the day's tallies" {
   // She walks two lines, and then falls off a third until dusk.
   var app = App.new(2)
   legs = Course.new(2).route
   for leg in legs[..2] { type_leg(edit app, leg) }
   keys = key_toward(app.day.spire, legs[2].to) + "\r\r" + fall_until_night
-  rows = type_into(edit app, keys).lines()[11..=14].map(row => words_in(row))
-  (canceled, falls) = (app.day.ripples_canceled, app.day.falls)
-  expect 2 < canceled < falls  // No row could pass for another.
+  rows = tallies_on(type_into(edit app, keys))
+  (canceled, fallen) = (app.day.ripples_canceled, app.day.falls)
+  expect 2 < canceled < fallen  // No row could pass for another.
   expect rows
-    == ["Summit books 1", "Lines walked 2", "Ripples canceled {canceled}", "Falls {falls}"]
+    == ["Summit books 1", "Lines walked 2", "Ripples canceled {canceled}", "Falls {fallen}"]
 }
 
 test "no keys break the game, or turn the clock back" (seed: u32, choices: List<u8>) {

@@ -8,8 +8,8 @@ import ./keystrokes { rig_east }
 // Where the logbook is, unless --logbook names another.
 pub const at_home = "home/.local/share/highline/logbook"
 
-pub fn on_a_machine(scene: fn()) {
-  scenarios.run(main.main, autostart: false, settings: ["HOME=home"], scene)
+pub fn on_a_machine(settings: [Str] = ["HOME=home"], scene: fn()) {
+  scenarios.run(main.main, autostart: false, settings: settings, scene)
 }
 
 pub fn screen(game: HostProcess) -> Text {
