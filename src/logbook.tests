@@ -5,6 +5,13 @@ pub fn play(edit logbook: Logbook, seed: u32, books: Size, daylight: Int, falls:
   logbook.record(seed, :move(:wait), day_with(books, daylight, falls))
 }
 
+// A day in each of this many ranges. Every other day is over.
+pub fn with_days(count: Int) -> Logbook {
+  var logbook = Logbook.new()
+  for seed in 0..count { _ = play(edit logbook, u32(seed), 2, seed % 2 * 100, 3) }
+  logbook
+}
+
 fn Logbook.seeds_in_order(self) -> List<u32> {
   List.filled_by(@rows.size, place => @range_at(place))
 }

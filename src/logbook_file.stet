@@ -1,49 +1,17 @@
 // The file that holds a logbook, which one game has to itself for as long as it runs.
-import bytes
-import crc
 import io
-import system { Disk, Fs }
 import ./draft { Draft, Held, holds }
+import ./location { Location }
 import ./logbook { Logbook }
-
-// The file has this line, a checksum of the rest, and then the logbook.
-const first_line = "highline logbook\n"
-
-fn encode(logbook: Logbook) -> List<u8> {
-  body = bytes.encode(logbook)
-  var contents = copy first_line.bytes
-  contents.put_le32(crc.crc32(0, body))
-  contents + body
-}
-
-fn decode(contents: [u8]) -> Logbook? {
-  if not contents.starts_with(first_line) { return none }
-  checksum = try contents.le32(first_line.size)
-  body = contents[first_line.size + 4..]
-  if checksum == crc.crc32(0, body) { bytes.try_decode<Logbook>(body) } else { none }
-}
-
-// What's written is read back as it was, with its rows in the same order.
-pub proof fn reads_back(logbook: Logbook) {
-  claim identical(decode(encode(logbook)), some(logbook))
-
-  maps_go_by_entries()
-  spec contents = encode(logbook)
-  spec body = bytes.encode(logbook)
-  prove contents[first_line.size + 4..] == body
-  prove contents.starts_with(first_line)
-  prove contents.le32(first_line.size) == some(crc.crc32(0, body))
-  prove identical(bytes.try_decode<Logbook>(body), some(logbook))
-}
+import ./logbook_bytes { decode, encode }
 
 pub type Refusal = damaged | in_use | cant_open(io.Error)
 
 // The lock is on the file itself, so it keeps out a game that names it by another path, and the
 // system drops it when this game is killed.
 pub type LogbookFile {
-  folder: Path,
-  path: Path,
-  // Where `path` led at the start. A link to anywhere else isn't followed.
+  location: Location,
+  // Where the path led at the start.
   first_target: Path,
   // All that this game may replace.
   held: Held,
@@ -52,14 +20,14 @@ pub type LogbookFile {
 }
 
 // A missing logbook is made, along with the folder that it's in, so that there's a file to lock.
-pub fn open(folder: Path, path: Path) -> (LogbookFile, Logbook) fails Refusal {
-  target = locate(folder, path) catch e { fail Refusal.cant_open(e) }
+pub fn open(location: Location) -> (LogbookFile, Logbook) fails Refusal {
+  target = location.prepare_target() catch e { fail Refusal.cant_open(e) }
   held = hold_or_create(target) catch e {
     fail if e.reason is :busy { Refusal.in_use } else { Refusal.cant_open(e) }
   }
 
   logbook = decode(held.contents) else fail Refusal.damaged
-  (LogbookFile { folder, path, first_target: target, held }, logbook)
+  (LogbookFile { location, first_target: target, held }, logbook)
 }
 
 fn hold_or_create(target: Path) -> Held {
@@ -77,22 +45,14 @@ fn hold_or_create(target: Path) -> Held {
 // Replaces the whole file. After a kill or a power cut, it has the old logbook or the new one.
 pub fn LogbookFile.save(edit self, logbook: Logbook) fails io.Error {
   _ = @settle()
-  target = @target()
+  target = @location.prepare_target_again(@first_target)
   if @is_at(target) { @replace(target, logbook) } else { @held = create(target, logbook) }
   io.sync_parent(target)
 }
 
 // Looks at the file as a save does, but writes it only if it's gone.
 pub fn LogbookFile.save_if_missing(edit self, logbook: Logbook) fails io.Error {
-  if not @is_at(@target()) { @save(logbook) }
-}
-
-// The path is followed afresh at each try, since a link can be removed or replaced like any file.
-fn LogbookFile.target(self) -> Path {
-  target = locate(@folder, @path)
-  is_known = target.display() == @path.display() or target.display() == @first_target.display()
-  if not is_known { fail io.error(@path, :link) }
-  target
+  if not @is_at(@location.prepare_target_again(@first_target)) { @save(logbook) }
 }
 
 // Returns false if the logbook is missing, and fails if anything else has taken its place. An exact
@@ -141,35 +101,6 @@ fn LogbookFile.settle(edit self) -> Bool {
   (settled, _) = @unsettled.take() else panic("it was there above")
   if has_replaced { @held = take settled.held }
   has_replaced
-}
-
-// Returns the path to save to, once a missing logbook's folders have been made. A save replaces the
-// file that a link leads to, and not the link. `stet check` warns that it can't trace this path.
-// The limits still judge it as the game runs, by where it leads.
-fn locate(folder: Path, path: Path) -> Path {
-  found = io.stat_no_follow(path) else {
-    make_folders(folder, path)
-    return path
-  }
-
-  if Disk.save_target(path) is :other(target) { return system.any_path(target) }
-  if found.kind is :link and io.stat(path) is none { fail link_to_nowhere(path) }
-  path
-}
-
-// The drive may only be unplugged, so the folder that a link leads into is never made.
-fn link_to_nowhere(link: Path) -> io.Error {
-  io.Error { path: "{link.display()} (a link into a missing folder)", reason: :missing }
-}
-
-fn make_folders(folder: Path, path: Path) {
-  // If `folder` is itself a link to nowhere, `io.make_folders` looks at it, which the limits deny.
-  is_taken = Fs.mkdir_above(:path(folder), folder.encoded().size, :default) is :failed(:exists)
-  if is_taken and Disk.open_to_change(:path(path)) is :failed(:missing) {
-    fail link_to_nowhere(folder)
-  }
-
-  io.make_folders(folder)
 }
 
 fn is_named(file: io.File, path: Path) -> Bool {

@@ -1,22 +1,17 @@
 import system { FakeDisk }
 import unix { FileControl }
-import ./logbook { play }
+import ./logbook { with_days }
 
 with Fs, Disk, FileInfo, FileControl = FakeDisk.new()
 
-// Every other day is over.
-fn with_days(count: Int) -> Logbook {
-  var logbook = Logbook.new()
-  for seed in 0..count { _ = play(edit logbook, u32(seed), 2, seed % 2 * 100, 3) }
-  logbook
-}
+fn open_log() -> (LogbookFile, Logbook) { open(Location { folder: ".", path: "log" }) }
 
 fn save_days(count: Int) {
-  var (file, _) = open(".", "log")
+  var (file, _) = open_log()
   file.save(with_days(count))
 }
 
-fn reopened() -> Logbook { open(".", "log").1 }
+fn reopened() -> Logbook { open_log().1 }
 
 test "a missing logbook is empty, and what's saved is read back in order" {
   expect reopened() == Logbook.new()
@@ -25,38 +20,28 @@ test "a missing logbook is empty, and what's saved is read back in order" {
   expect Fs.files.keys() == ["log"]
 }
 
-test "a logbook that's cut short, added to or changed in any byte is damaged" {
-  good = encode(with_days(3))
-  expect decode(good) == with_days(3) and decode(good + [0]) is none
-  for at in 0..good.size {
-    var changed = copy good
-    changed[at] ^= 1
-    expect decode(good[..at]) is none and decode(changed) is none
-  }
-}
-
 test "a damaged logbook is refused, and left as it was" {
   good = encode(with_days(3))
   contents = each<List<u8>>("hello".bytes, good[..good.size / 2], [])
   Fs.files["log"] = contents
-  expect open(".", "log") fails Refusal.damaged
+  expect open_log() fails Refusal.damaged
   expect Fs.files["log"] == contents
 }
 
 test "a folder can't be opened as a logbook" {
   io.make_folders("log")
-  expect open(".", "log") fails Refusal.cant_open(_)
+  expect open_log() fails Refusal.cant_open(_)
 }
 
 test "a logbook is in use from when it's opened, through good and failed saves, until it's dropped" {
-  var (file, _) = open(".", "log")
-  expect open(".", "log") fails Refusal.in_use
+  var (file, _) = open_log()
+  expect open_log() fails Refusal.in_use
   file.save(with_days(1))
-  expect open(".", "log") fails Refusal.in_use
+  expect open_log() fails Refusal.in_use
 
   Fs.free_bytes = 0
   expect file.save(with_days(2)) fails io.Error { reason: :full, .. }
-  expect open(".", "log") fails Refusal.in_use
+  expect open_log() fails Refusal.in_use
   expect Fs.files.keys() == ["log"]
 
   _ = take file
@@ -64,7 +49,7 @@ test "a logbook is in use from when it's opened, through good and failed saves, 
 }
 
 test "a save puts back a logbook that was removed, but spares one that another game has made since" {
-  var (file, _) = open(".", "log")
+  var (file, _) = open_log()
   io.remove("log")
   file.save(with_days(1))
   io.save("log", io.read("log"))
@@ -72,7 +57,7 @@ test "a save puts back a logbook that was removed, but spares one that another g
   expect decode(io.read("log")) == with_days(2)
 
   io.remove("log")
-  var (second, _) = open(".", "log")
+  var (second, _) = open_log()
   second.save(with_days(3))
   expect file.save(with_days(4)) fails io.Error { reason: :busy, .. }
   _ = take second
@@ -96,7 +81,7 @@ test "a power cut leaves the old logbook or the new, and the new once a save has
 }
 
 test "a swap that fails is reported as the disk's fault, and leaves the old logbook" {
-  var (file, _) = open(".", "log")
+  var (file, _) = open_log()
   FileControl.swap_in.answer_next(:failed(:other))
   expect file.save(with_days(1)) fails io.Error { reason: :other, .. }
   expect decode(io.read("log")) == Logbook.new() and io.list_names(".") == ["log"]
@@ -104,14 +89,14 @@ test "a swap that fails is reported as the disk's fault, and leaves the old logb
 
 test "whichever calls of a save fail, the next save works, and no other game gets in" {
   Fs.supports_swaps = each(true, false)
-  var (file, _) = open(".", "log")
+  var (file, _) = open_log()
   good_calls = each(0..40)
   Fs.failing_calls = each<List<Int>>([good_calls], [good_calls, 0, 0, 0])
   file.save(with_days(1)) catch _ {}
   if good_calls == 39 { expect Fs.failing_calls.size > 0 }
   Fs.failing_calls = []
 
-  expect open(".", "log") fails Refusal.in_use
+  expect open_log() fails Refusal.in_use
   file.save(with_days(2))
   expect decode(io.read("log")) == with_days(2) and io.list_names(".") == ["log"]
 }
@@ -123,7 +108,7 @@ type Step = save | copy_in(Contents) | move_in(Contents) | remove
 
 test "a save replaces only what the game last kept, whatever the player has done" (steps: [Step]) {
   Fs.supports_swaps = each(true, false)
-  var (file, _) = open(".", "log")
+  var (file, _) = open_log()
   var older = io.read("log"), kept = io.read("log"), saves = 0
   var expected: List<u8>? = kept
   for step in steps {

@@ -8,6 +8,7 @@ import settings
 import terminal
 import extra/term_ui as ui
 import ./app { App }
+import ./location { Location }
 import ./logbook { Logbook }
 import ./logbook_file { LogbookFile }
 import ./view
@@ -34,20 +35,20 @@ type Failure { message: LogLine }
 fn open_logbook(options: Options) -> (LogbookFile?, Logbook) {
   if options.no_logbook { return (none, Logbook.new()) }
   if options.logbook is some(named) {
-    return open_in("{named.setting().parent_folder()}", named.path())
+    return open_at(Location { folder: "{named.setting().parent_folder()}", path: named.path() })
   }
 
   folder = settings.path("HOME/.local/share/highline")
     else fail Failure { message: "the logbook can't be opened, since HOME isn't set" }
-  open_in(folder, "{folder}/logbook")
+  open_at(Location { folder, path: "{folder}/logbook" })
 }
 
-fn open_in(folder: Path, path: Path) -> (LogbookFile?, Logbook) {
-  (file, logbook) = logbook_file.open(folder, path) catch refusal {
+fn open_at(location: Location) -> (LogbookFile?, Logbook) {
+  (file, logbook) = logbook_file.open(location) catch refusal {
     fail Failure {
       message: match refusal {
-        :damaged => "the logbook is damaged: {path.display()}"
-        :in_use => "the logbook is in use by another game: {path.display()}"
+        :damaged => "the logbook is damaged: {location.path.display()}"
+        :in_use => "the logbook is in use by another game: {location.path.display()}"
         :cant_open(reason) => "the logbook can't be opened: {reason}"
       },
     }
