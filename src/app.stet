@@ -1,10 +1,10 @@
 // The state of the interface, and what the player can do to it. It knows nothing about drawing.
+import ./browser { Browser }
 import ./course { Course }
 import ./crossing { Crossing, Move, Turn }
 import ./diary { Act, Replay }
 import ./expedition { Expedition }
 import ./logbook { Logbook, Score }
-import ./logbook_page { Browser, Notice }
 import ./plan { Plan }
 import ./range { Direction, SpireId }
 
@@ -35,7 +35,7 @@ pub type App {
   pub readonly glide: Glide? = none,
   pub shows_help: Bool = false,
   // The logbook's page, while it's open.
-  pub readonly browser: Browser? = none,
+  pub browser: Browser? = none,
   is_reading: Bool = false,
   course: ProofOnly<Course>,
 }
@@ -181,9 +181,13 @@ pub fn App.retreat(edit self) {
 }
 
 pub fn App.open_logbook(edit self) {
-  @browser = @browser else Browser { was_on_help: @shows_help }
+  if edit @browser is some(browser) {
+    browser.close_story()
+  } else {
+    @browser = Browser.new(was_on_help: @shows_help)
+  }
+
   @shows_help = false
-  @close_story()
 }
 
 pub fn App.close_logbook(edit self) {
@@ -191,38 +195,21 @@ pub fn App.close_logbook(edit self) {
   @shows_help = browser.was_on_help
 }
 
-pub fn App.choose_row(edit self, down_by: Int) {
-  edit browser = @browser else return
-  if 0 <= browser.chosen + down_by < @logbook.rows.size { browser.chosen += down_by }
-  browser.notice = none
-}
-
 // The range whose row is chosen on the logbook's page.
 fn App.chosen_range(self) -> u32? {
   browser = try @browser
-  if @logbook.rows.is_empty() { none } else { @logbook.range_at(browser.chosen) }
-}
-
-fn App.show_notice(edit self, notice: Notice?) {
-  if edit @browser is some(browser) { browser.notice = notice }
+  browser.chosen_range(@logbook)
 }
 
 pub fn App.open_chosen(edit self) {
   seed = @chosen_range() else return
   opened = App.new(seed, copy @logbook) catch _ {
-    @show_notice(:unplayable)
+    if edit @browser is some(browser) { browser.say_unplayable() }
     return
   }
 
   self = App { ..opened, saving: @saving }
 }
-
-pub fn App.ask_to_give_up(edit self) {
-  seed = @chosen_range() else return
-  if @logbook.row(seed).unfinished is not none { @show_notice(:question) }
-}
-
-pub fn App.cancel_question(edit self) { @show_notice(none) }
 
 pub fn App.give_up_chosen(edit self) {
   // The chosen range's unfinished day is counted and gone, and no other row changes.
@@ -238,7 +225,7 @@ pub fn App.give_up_chosen(edit self) {
   }
 
   seed = @chosen_range() else return
-  @show_notice(none)
+  if edit @browser is some(browser) { browser.close_question() }
   var logbook = copy @logbook
   logbook.give_up(seed)
   if seed == @seed {
@@ -249,17 +236,4 @@ pub fn App.give_up_chosen(edit self) {
   }
 
   @saving = :due
-}
-
-pub fn App.read_story(edit self, part: Int) {
-  edit browser = @browser else return
-  if part <= @logbook.most_books {
-    (browser.part, browser.notice) = (part, none)
-  } else {
-    (browser.part, browser.notice) = (none, :not_found(part))
-  }
-}
-
-pub fn App.close_story(edit self) {
-  if edit @browser is some(browser) { browser.part = none }
 }

@@ -82,7 +82,8 @@ fn App.choose(edit self, model: Model, choice: u8) -> u32? {
   if model.last_played_first.is_empty() { return none }
   place = choice % model.last_played_first.size
   @open_logbook()
-  for _ in 0..place { @choose_row(1) }
+  edit browser = @browser else panic("the page is open")
+  for _ in 0..place { browser.choose_row(@logbook, 1) }
   model.last_played_first[place]
 }
 
@@ -111,7 +112,8 @@ fn App.take_step(edit self, edit model: Model, step: Step) {
     }
     :give_up(choice) => {
       seed = @choose(model, choice) else return
-      @ask_to_give_up()
+      edit browser = @browser else panic("the page is open")
+      browser.ask_to_give_up(@logbook)
       if @screen() is :question { @give_up_chosen() }
       @close_logbook()
       if model.unfinished.swap_remove(seed) is not none { model.given_up.push(seed) }

@@ -1,21 +1,9 @@
-// The logbook's list of ranges.
+// Draws the logbook's list of ranges.
+import ./browser { Browser, Notice }
 import ./header
 import ./logbook { Logbook, Row }
 import ./pages
 import ./stage { Ink, Stage }
-
-// What the page says below its list.
-pub type Notice = question | unplayable | not_found(part: Int)
-
-// The open page.
-pub data Browser {
-  // A place in the list, counted from the top.
-  chosen: Size = 0,
-  notice: Notice? = none,
-  // The part of the story that shows in place of the list.
-  part: Int? = none,
-  was_on_help: Bool,
-}
 
 const heading_row = 2
 const rows_in_sight = 16

@@ -80,22 +80,25 @@ fn handle_keys(edit app: App) {
   match app.screen() {
     :help => if ui.is_pressed(:enter) or ui.is_pressed(:escape) { app.shows_help = false }
     :logbook => {
-      if ui.is_pressed(:up) { app.choose_row(-1) }
-      if ui.is_pressed(:down) { app.choose_row(1) }
+      if edit app.browser is some(browser) {
+        if ui.is_pressed(:up) { browser.choose_row(app.logbook, -1) }
+        if ui.is_pressed(:down) { browser.choose_row(app.logbook, 1) }
+        if ui.is_pressed(:char('g')) { browser.ask_to_give_up(app.logbook) }
+        if pressed(part_keys) is some(part) { browser.read_story(app.logbook, part) }
+      }
+
       if ui.is_pressed(:enter) { app.open_chosen() }
       if ui.is_pressed(:char('n')) { app.next_range() }
-      if ui.is_pressed(:char('g')) { app.ask_to_give_up() }
-      if pressed(part_keys) is some(part) { app.read_story(part) }
       if ui.is_pressed(:escape) { app.close_logbook() }
     }
-    :story => {
-      if pressed(part_keys) is some(part) { app.read_story(part) }
-      if ui.is_pressed(:enter) or ui.is_pressed(:escape) { app.close_story() }
+    :story => if edit app.browser is some(browser) {
+      if pressed(part_keys) is some(part) { browser.read_story(app.logbook, part) }
+      if ui.is_pressed(:enter) or ui.is_pressed(:escape) { browser.close_story() }
     }
     :question => {
       if ui.is_pressed(:char('y')) { app.give_up_chosen() }
       ui.on_event(event => {
-        app.cancel_question()
+        if edit app.browser is some(browser) { browser.close_question() }
 
         // The keys that quit or suspend the game go on to do that.
         event is not :key(:char('q'), :plain) | :key(:char('c' | 'z'), :ctrl)
