@@ -162,22 +162,29 @@ pub fn App.advance_glide(edit self) {
 
 pub fn App.close_book(edit self) { @is_reading = false }
 
-fn morning(seed: u32, take logbook: Logbook) -> App {
-  require logbook.row(seed).unfinished is none
-
-  App.new(seed, logbook) catch _ { panic("a morning has nothing to replay") }
-}
-
-fn App.open_morning(edit self, seed: u32) {
-  self = App { ..morning(seed, copy @logbook), saving: @saving }
-}
-
-pub fn App.replay(edit self) { @open_morning(@seed) }
-
-pub fn App.next_range(edit self) { @open_morning(@logbook.next_unplayed(@seed)) }
-
 pub fn App.retreat(edit self) {
   if not @day.is_over() { @spend(:retreat) }
+}
+
+// The game with this range's day in place of the present one. It's built as a new game is, so that
+// no plan, open book or page outlasts the day that it was for. Only `saving` carries over, since
+// it's about the logbook's file, and changing days doesn't bring that up to date.
+fn App.with_day(self, seed: u32, take logbook: Logbook) -> App {
+  App { ..App.new(seed, logbook), saving: @saving }
+}
+
+// The same for a range with no unfinished day, which can't fail.
+fn App.with_morning(self, seed: u32, take logbook: Logbook) -> App {
+  require logbook.row(seed).unfinished is none
+
+  @with_day(seed, logbook) catch _ { panic("a morning has nothing to replay") }
+}
+
+// Begins a fresh morning in the same range, once its day has ended.
+pub fn App.start_new_day(edit self) { self = @with_morning(@seed, copy @logbook) }
+
+pub fn App.next_range(edit self) {
+  self = @with_morning(@logbook.next_unplayed(@seed), copy @logbook)
 }
 
 pub fn App.open_logbook(edit self) {
@@ -203,12 +210,10 @@ fn App.chosen_range(self) -> u32? {
 
 pub fn App.open_chosen(edit self) {
   seed = @chosen_range() else return
-  opened = App.new(seed, copy @logbook) catch _ {
+  self = @with_day(seed, copy @logbook) catch _ {
     if edit @browser is some(browser) { browser.say_unplayable() }
     return
   }
-
-  self = App { ..opened, saving: @saving }
 }
 
 pub fn App.give_up_chosen(edit self) {
@@ -229,8 +234,11 @@ pub fn App.give_up_chosen(edit self) {
   var logbook = copy @logbook
   logbook.give_up(seed)
   if seed == @seed {
-    // The page stays open, with a fresh morning behind it.
-    self = App { ..morning(seed, logbook), browser: @browser }
+    // It was the day behind the page, so a fresh morning takes its place. The page stays open,
+    // since the player hasn't asked to leave it.
+    page = @browser
+    self = @with_morning(seed, logbook)
+    @browser = page
   } else {
     @logbook = logbook
   }

@@ -103,7 +103,7 @@ fn App.take_step(edit self, edit model: Model, step: Step) {
       @play(if @day.allows(:lean_back) { :lean_back } else { :wait })
     }
     :turn_back => if @screen() is :line { @retreat() }
-    :again => if @screen() is :ending { @replay() }
+    :again => if @screen() is :ending { @start_new_day() }
     :next => @next_range()
     :open(choice) => {
       seed = @choose(model, choice) else return

@@ -123,7 +123,7 @@ fn handle_keys(edit app: App) {
     }
     :book => if ui.is_pressed(:enter) { app.close_book() }
     :ending => {
-      if ui.is_pressed(:char('r')) { app.replay() }
+      if ui.is_pressed(:char('r')) { app.start_new_day() }
       if ui.is_pressed(:char('n')) { app.next_range() }
     }
   }

@@ -417,3 +417,11 @@ test "every screen says Not saved after a failure, and hides nothing for it" {
   expect type_into(edit app, "").contains("Not saved")
   expect type_into(edit app, "", (40, 10)).contains("Not saved")
 }
+
+test "Not saved stays on the screen when another day is opened" {
+  var app = App.new(1)
+  _ = type_into(edit app, rig_east + fall_until_night)
+  app.note_save(has_worked: false)
+  expect type_into(edit app, each("r", "n", "ln", "l\r")).contains("Not saved")
+  expect app.screen() is :map
+}
