@@ -1,3 +1,4 @@
+import crc
 import ./course
 import ./route
 
@@ -12,6 +13,20 @@ test "the scout finds a route that finishes a range" (seed: u32) {
 test "the scout never tightens a line, so no range depends on the ratchet" {
   legs = find_route(Range.new(each(0..20)), 2) else panic("these ranges are easy")
   expect not legs.any(leg => leg.moves.has(:tighten))
+}
+
+fn describe(leg: Leg) -> Text {
+  rig = "{leg.rig.near.name} {leg.rig.far.name} {leg.rig.tension.name}"
+  "{leg.to} {rig} {leg.moves.map(move => move.name).join(" ")}\n"
+}
+
+// A range keeps its wind only if the scout finds a route, and a kept day is replayed in that wind.
+// So if this fails, some older logbooks may no longer open. Range 9690 needs the second search.
+test "the scout finds just the routes that earlier releases found" {
+  set_time_limit(120s)
+  seeds = List.filled_by(50, seed => u32(seed)) + [9690]
+  legs = seeds.flat_map(seed => course.Course.new(seed).route)
+  expect crc.crc32(0, legs.map(leg => describe(leg)).join("")) == 829118332
 }
 
 // Every choice of anchors that a spire can have.
