@@ -13,6 +13,12 @@ pub table Move | lowest: Int | highest: Int {
   tighten      | -1          | 1
 }
 
+// The moves that leave the line's tension as it is. The screen lists them in this order, and the
+// scout tries them in it, so a change here would change the routes that kept days depend on.
+pub const walking_moves: [Move; 5] = [:step, :wait, :crouch, :lean_back, :lean_forward]
+
+claim every move: Move { walking_moves.has(move) == (move is not :tighten) }
+
 pub fn Move.holds(self, height: Int) -> Bool { @lowest <= height <= @highest }
 
 // Only a wave of more than 3 leaves her with no stance to take where she is.

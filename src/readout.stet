@@ -1,5 +1,5 @@
 // The numbers under the picture of a crossing: the ripples now, the forecast, and her moves.
-import ./crossing { Crossing, Move, Turn }
+import ./crossing { Crossing, Move, Turn, walking_moves }
 import ./expedition { tighten_minutes }
 import ./scene { cell_columns, column_of }
 import ./stage { Ink, Stage }
@@ -14,10 +14,10 @@ const move_columns = 16
 pub fn draw(edit on: Stage, crossing: Crossing, last_turn: Turn?) {
   draw_ripples(edit on, crossing)
   draw_forecast(edit on, crossing)
-  if crossing.allows(:tighten) { draw_ratchet(edit on, crossing) }
-  for move in Move.all {
-    if move is not :tighten { draw_move(edit on, crossing, move) }
-  }
+  for index, move in walking_moves { draw_move(edit on, crossing, move, column_layout(index)) }
+
+  // The forecast is for the present tension, so only this row shows what tightening would meet.
+  if crossing.allows(:tighten) { draw_move(edit on, crossing, :tighten, ratchet_layout) }
 
   (message, ink) = if last_turn is some(turn) {
     describe(turn)
@@ -73,36 +73,53 @@ fn draw_forecast(edit on: Stage, crossing: Crossing) {
   }
 }
 
+const tighten_title = "tighten ({tighten_minutes} min)"
+
 table key_and_title(move: Move) -> (Str, Str) {
   :step         => ("→", "step")
   :wait         => ("↑", "wait")
   :crouch       => ("↓", "crouch")
   :lean_back    => ("b", "lean back")
   :lean_forward => ("f", "lean forward")
-  :tighten      => ("t", "tighten")
+  :tighten      => ("t", tighten_title)
 }
 
-fn draw_move(edit on: Stage, crossing: Crossing, move: Move) {
-  column = 1 + Int(move) * move_columns
+data Spot { column: Int, row: Int }
+
+// Where a move's key and title go, the heights that it holds, and what it would come to.
+data Layout { key: Spot, holds: Spot, verdict: Spot }
+
+// The walking moves stand side by side, in a column each.
+fn column_layout(index: Int) -> Layout {
+  column = 1 + index * move_columns
+  Layout {
+    key: Spot { column, row: moves_row },
+    holds: Spot { column, row: moves_row + 1 },
+    verdict: Spot { column, row: moves_row + 2 },
+  }
+}
+
+// There's no room for a sixth column, so tightening has a row above them.
+const ratchet_layout = Layout {
+  key: Spot { column: 1, row: ratchet_row },
+  holds: Spot { column: 21, row: ratchet_row },
+  verdict: Spot { column: 37, row: ratchet_row },
+}
+
+fn draw_move(edit on: Stage, crossing: Crossing, move: Move, layout: Layout) {
   (key, title) = key_and_title(move)
   is_climb = crossing.pose is :hanging and move is :wait
-  on.write(column, moves_row, key, :gold, bold: true)
-  on.write(column + 2, moves_row, if is_climb { "climb back" } else { title }, :text)
-  on.write(column, moves_row + 1, describe_holds(move), :faint)
+  on.write(layout.key.column, layout.key.row, key, :gold, bold: true)
+  on.write(
+    layout.key.column + 2,
+    layout.key.row,
+    if is_climb { "climb back" } else { title },
+    :text,
+  )
+  on.write(layout.holds.column, layout.holds.row, describe_holds(move), :faint)
 
   (verdict, ink) = preview(crossing, move)
-  on.write(column, moves_row + 2, verdict, ink)
-}
-
-// The forecast is for the present tension, so only this row shows what tightening would meet.
-fn draw_ratchet(edit on: Stage, crossing: Crossing) {
-  (key, title) = key_and_title(:tighten)
-  on.write(1, ratchet_row, key, :gold, bold: true)
-  on.write(3, ratchet_row, "{title} ({tighten_minutes} min)", :text)
-  on.write(21, ratchet_row, describe_holds(:tighten), :faint)
-
-  (verdict, ink) = preview(crossing, :tighten)
-  on.write(37, ratchet_row, verdict, ink)
+  on.write(layout.verdict.column, layout.verdict.row, verdict, ink)
 }
 
 fn describe_holds(move: Move) -> Text { "holds {signed(move.lowest)} to {signed(move.highest)}" }

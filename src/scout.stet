@@ -1,6 +1,6 @@
 // Searches a range for a route to all of its books. The search knows every gust in advance, so a
 // route shows that a range can be finished, and not that it's easy.
-import ./crossing { Crossing, Move }
+import ./crossing { Crossing, Move, walking_moves }
 import ./expedition { fall_minutes, turn_minutes }
 import ./line { Tension }
 import ./range { Range, SpireId, distance, neighbors, trailhead }
@@ -58,8 +58,8 @@ fn cross_line(rig: Rig, gap: Gap, breadth: Size) -> Attempt? {
   for _ in 0..turn_limit {
     var longer = List<Attempt>()
     for attempt in attempts {
-      for move in Move.all {
-        if move is :tighten or not attempt.crossing.allows(move) { continue }
+      for move in walking_moves {
+        if not attempt.crossing.allows(move) { continue }
         var next = copy attempt
         outcome = next.crossing.play(move)
         next.moves.push(move)

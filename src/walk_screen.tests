@@ -91,6 +91,10 @@ fn expect_reach(frame: Frame, picture: Picture, crossing: Crossing) {
   }
 }
 
+// The moves that have a column each, from left to right. This isn't `walking_moves`, so that a slip
+// in that list shows here.
+const moves_in_columns: List<Move> = [:step, :wait, :crouch, :lean_back, :lean_forward]
+
 table title(move: Move) -> Str {
   :step         => "→ step"
   :wait         => "↑ wait"
@@ -119,7 +123,7 @@ fn true_verdict(take crossing: Crossing, move: Move) -> Text {
 
 fn expect_moves(picture: Picture, crossing: Crossing) {
   rows = picture.rows[20..=22].map(row => in_columns(row.char_list(), 16))
-  for index, move in Move.all.filter(move => move is not :tighten) {
+  for index, move in moves_in_columns {
     shown = rows.map(row => row[index].trim())
     is_climb = crossing.pose is :hanging and move is :wait
     expect shown[0] == if is_climb { "↑ climb back" } else { title(move) }
@@ -198,7 +202,7 @@ fn watch(take crossing: Crossing, picks: [u8]) -> List<Text> {
 // or every line would soon be tight.
 fn pick_move(crossing: Crossing, pick: u8) -> Move {
   if pick % 16 == 15 and crossing.allows(:tighten) { return :tighten }
-  allowed = Move.all.filter(move => move is not :tighten and crossing.allows(move))
+  allowed = moves_in_columns.filter(move => crossing.allows(move))
   safe = allowed.filter(move => crossing.outcome(move) is not :fell(_))
   choices = if safe.is_empty() or pick >= 240 { allowed } else { safe }
   choices[Int(pick) % choices.size]

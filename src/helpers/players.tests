@@ -1,5 +1,5 @@
 // Players for the tests, from thoughtless to expert.
-import ../crossing { Crossing, Move }
+import ../crossing { Crossing, Move, walking_moves }
 import ../expedition { Expedition, fall_minutes, turn_minutes }
 import ../line { Tension }
 import ../range { Range, SpireId, distance, neighbors }
@@ -51,7 +51,7 @@ fn minutes_to_cross(rig: Rig, gap: Gap) -> Int {
 
 // These players keep the tension that they rigged.
 fn choices_on(crossing: Crossing) -> List<Move> {
-  Move.all.filter(move => move is not :tighten and crossing.allows(move))
+  walking_moves.filter(move => crossing.allows(move))
 }
 
 // What a move is worth over the next turns. Early steps and a calm line are good.
