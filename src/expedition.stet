@@ -7,7 +7,7 @@ import ./rigging { Rig, tension_minutes }
 // All of these are in minutes, and sunrise is counted from midnight.
 pub const sunrise = 8 * 60
 pub const day_length = 11 * 60
-pub const turn_minutes = 1
+const turn_minutes = 1
 pub const tighten_minutes = 20
 pub const fall_minutes = 45
 pub const pulley_minutes = 10
@@ -223,7 +223,8 @@ pub fn Expedition.play(edit self, move: Move) -> Turn {
   Turn { move, outcome, has_canceled }
 }
 
-table minutes_for(move: Move, outcome: Outcome) -> Int {
+// What a turn costs.
+pub table minutes_for(move: Move, outcome: Outcome) -> Int {
   _        | :fell(_) => fall_minutes
   :tighten | _        => tighten_minutes
   _        | _        => turn_minutes

@@ -1,5 +1,6 @@
 // A whole day's play written down, and the check that it finds every book before dark.
 import ./crossing { Move }
+import ./diary { Act }
 import ./expedition { Expedition }
 import ./range { Range, SpireId }
 import ./rigging { Rig }
@@ -13,19 +14,17 @@ pub fn finishes(range: Range, route: [Leg]) -> Bool {
   day.has_every_book()
 }
 
-// Plays a leg by the game's own rules, and stops at the first thing that they don't allow.
+// Plays a leg by the rules that a kept day is replayed by, and stops at the first act that they
+// don't allow. That needn't spoil the route, since the day may have been won on the way.
 fn follow(edit day: Expedition, leg: Leg) {
-  if not day.can_set_out(leg.to) { return }
-  if day.has_line(day.spire, leg.to) {
-    day.ride_pulley(leg.to)
-    return
+  for act in leg.acts(day) {
+    if not diary.is_allowed(day, act) { return }
+    _ = diary.perform(edit day, act)
   }
+}
 
-  (near, far) = (day.range.spires[day.spire], day.range.spires[leg.to])
-  if not near.anchors.has(leg.rig.near) or not far.anchors.has(leg.rig.far) { return }
-  day.rig(leg.to, leg.rig)
-  for move in leg.moves {
-    if not day.allows(move) { return }
-    _ = day.play(move)
-  }
+// What she does for this leg, from where the day stands.
+fn Leg.acts(self, day: Expedition) -> List<Act> {
+  if day.has_line(day.spire, @to) { return [:ride_pulley(@to)] }
+  [Act.rig(@to, @rig)] + @moves.map(move => Act.move(move))
 }

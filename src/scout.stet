@@ -1,7 +1,7 @@
 // Searches a range for a route to all of its books. The search knows every gust in advance, so a
 // route shows that a range can be finished, and not that it's easy.
 import ./crossing { Crossing, Move, walking_moves }
-import ./expedition { fall_minutes, turn_minutes }
+import ./expedition { minutes_for }
 import ./line { Tension }
 import ./range { Range, SpireId, distance, neighbors, trailhead }
 import ./rigging { Anchor, Gap, Rig }
@@ -63,7 +63,7 @@ fn cross_line(rig: Rig, gap: Gap, breadth: Size) -> Attempt? {
         var next = copy attempt
         outcome = next.crossing.play(move)
         next.moves.push(move)
-        next.minutes += if outcome is :fell(_) { fall_minutes } else { turn_minutes }
+        next.minutes += minutes_for(move, outcome)
         if outcome is :arrived { return next }
         longer.push(next)
       }

@@ -1,6 +1,6 @@
 // Players for the tests, from thoughtless to expert.
 import ../crossing { Crossing, Move, walking_moves }
-import ../expedition { Expedition, fall_minutes, turn_minutes }
+import ../expedition { Expedition, minutes_for }
 import ../line { Tension }
 import ../range { Range, SpireId, distance, neighbors }
 import ../rigging { Gap, Rig }
@@ -43,8 +43,9 @@ fn Player.choose_rig(self, day: Expedition, to: SpireId) -> Rig {
 fn minutes_to_cross(rig: Rig, gap: Gap) -> Int {
   var crossing = rig.string_across(gap), minutes = rig.minutes()
   loop {
-    outcome = crossing.play(Player.careful.choose_move(crossing))
-    minutes += if outcome is :fell(_) { fall_minutes } else { turn_minutes }
+    move = Player.careful.choose_move(crossing)
+    outcome = crossing.play(move)
+    minutes += minutes_for(move, outcome)
     if outcome is :arrived { return minutes }
   }
 }
