@@ -20,6 +20,18 @@ fn start_from(base64: Str) -> HostProcess {
   start("--logbook log")
 }
 
+test "README.md's way to a first summit book goes as it says" with scenarios {
+  on_a_machine(() => {
+    game = start("--seed 1 --no-logbook")
+    expect top_row(press(game, "\r")).starts_with("Range 1, on Widow 08:00")
+    expect press(game, right + "\r").contains("a ripple would throw her at step 7")
+    expect top_row(press(game, "\r")).contains("08:44")
+    expect press(game, right.repeat(6)).lines()[22].trim().starts_with("✗ +2 falls")
+    book = press(game, up + right + right)
+    expect top_row(book).contains("08:53") and book.contains("Summit book of Anvil")
+  })
+}
+
 test "a day goes on after q, and a kill doesn't undo a fall" with scenarios {
   on_a_machine(() => {
     first = first_game()
@@ -155,6 +167,15 @@ test "a logbook that's damaged or can't be opened is refused, and left as it was
       expect refusal("--logbook log/").contains("can't be opened")
       expect read_file_bytes("log") == some(contents)
     }
+  })
+}
+
+test "a --logbook path that ends in a slash can't be saved to" with scenarios {
+  on_a_machine(() => {
+    game = first_game("--logbook log/")
+    expect press(game, rig_east).contains("Not saved")
+    quit(game)
+    expect refusal("--logbook log/").contains("can't be opened")
   })
 }
 
